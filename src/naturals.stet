@@ -1,0 +1,42 @@
+// Operations on whole numbers of any size that the big library doesn't have.
+import big { Nat, power }
+
+pub fn nat(n: Int) -> Nat {
+  require n >= 0
+  claim result.value() == n
+
+  Nat.from_u64(u64(n))
+}
+
+pub fn is_less(a: Nat, b: Nat) -> Bool { a.compare(b) < 0 }
+
+pub fn subtract(a: Nat, b: Nat) -> Nat { a.checked_sub(b) else panic("a difference is negative") }
+
+pub fn divide(n: Nat, divisor: Nat) -> big.NatDivision {
+  n.div_rem(divisor) else panic("a divisor is zero")
+}
+
+pub fn modulo(n: Nat, modulus: Nat) -> Nat { divide(n, modulus).remainder }
+
+// Unlike `modulo`, this allocates nothing.
+pub fn modulo_word(n: Nat, modulus: u64) -> u64 {
+  require modulus > 0
+
+  var remainder = u64(0)
+  for limb in reverse n.limbs { remainder = remainder.div_wide(limb, modulus).1 }
+  remainder
+}
+
+// Returns the number whose `degree`th power is n, if there is one. It's found a bit at a time.
+pub fn exact_root(n: Nat, degree: Size) -> Nat? {
+  require degree > 0
+  claim if result is some(found) { power(found.value(), degree) == n.value() }
+
+  var root = nat(0)
+  for bit in reverse 0..n.bit_length().ceil_div(degree) {
+    larger = root.add(nat(1).shl(bit))
+    if not is_less(n, larger.pow(degree)) { root = larger }
+  }
+
+  if root.pow(degree) == n { root } else { none }
+}
