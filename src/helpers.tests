@@ -13,3 +13,15 @@ pub fn is_prime_by_division(n: Int) -> Bool {
 
   true
 }
+
+// Carries go wrong at words that are all zeros or all ones, so those are generated often.
+pub type Word = empty | full | plain(u64) | scrambled(u64)
+
+pub fn to_words(choices: [Word]) -> List<u64> {
+  choices.map(choice => match choice {
+    :empty => u64(0)
+    :full => u64.max_value()
+    :plain(word) => word
+    :scrambled(seed) => (seed +% 1) *% 0x9e37_79b9_7f4a_7c15
+  })
+}
