@@ -25,3 +25,15 @@ pub fn to_words(choices: [Word]) -> List<u64> {
     :scrambled(seed) => (seed +% 1) *% 0x9e37_79b9_7f4a_7c15
   })
 }
+
+// Tries every x, leftward over the top of the circle and then back under it.
+pub fn points_by_search(squared_radius: Int) -> List<(Int, Int)> {
+  radius = squared_radius.isqrt()
+  var upper = List<(Int, Int)>()
+  for x in reverse -radius..=radius {
+    y = (squared_radius - x * x).isqrt()
+    if x * x + y * y == squared_radius { upper.push((x, y)) }
+  }
+
+  upper + upper.reversed().filter(((_, y)) => y > 0).map(((x, y)) => (x, -y))
+}

@@ -1,0 +1,67 @@
+// What the prime factors of a squared radius say about its circle.
+import big { Nat }
+import ./factoring { Factoring }
+import ./naturals { nat }
+import ./product { Power }
+
+pub type Circle =
+  | origin                 // The radius is 0.
+  | empty(Power)           // This prime factor rules out every point.
+  | factored(List<Power>)  // These are all the prime factors, in order, and none rules points out.
+
+// What a prime does among the complex integers.
+pub type Kind =
+  | ramified  // 2 is (1 + i)(1 - i), and those are a right angle apart, so it adds no points.
+  | split     // A prime 4k + 1 is (a + bi)(a - bi), so each copy of it offers a choice.
+  | inert     // A prime 4k + 3 stays whole, so a pair of copies can only scale the circle.
+
+pub fn kind(prime: Nat) -> Kind {
+  claim (result == :split) == (prime.value() % 4 == 1)
+  claim (result == :inert) == (prime.value() % 4 == 3)
+
+  if not prime.has_bit(0) { :ramified } else if prime.has_bit(1) { :inert } else { :split }
+}
+
+// This stops at the first prime that rules points out, since the rest may be too hard to factor.
+pub fn Circle.of(squared_radius: [Power]) -> Circle {
+  claim if succeeds and result is :empty(factor) {
+    factor.base.value() % 4 == 3 and factor.exponent % 2 == 1
+  }
+
+  claim if succeeds and result is :factored(factors) {
+    every factor in factors { factor.base.value() % 4 != 3 or factor.exponent % 2 == 0 }
+  }
+
+  terms = squared_radius.filter(term => term.exponent > 0 and term.base != nat(1))
+  if terms.any(term => term.base.is_zero()) { return :origin }
+
+  var factoring = Factoring(terms)
+  loop {
+    found = factoring.found()
+    if found.first_where(rules_points_out) is some(obstacle) { return :empty(obstacle) }
+    if factoring.is_complete() { return :factored(found) }
+    factoring.advance()
+  }
+}
+
+fn rules_points_out(factor: Power) -> Bool {
+  kind(factor.base) == :inert and factor.exponent % 2 == 1
+}
+
+// Predicts the number of points, by Jacobi's two-square theorem.
+pub fn Circle.point_count(self) -> Nat {
+  claim (result.value() == 0) == (self is :empty(_))
+
+  match self {
+    :origin => nat(1)
+    :empty(_) => nat(0)
+    :factored(factors) => {
+      var count = nat(4)
+      for factor in factors {
+        if kind(factor.base) == :split { count = count.mul(nat(factor.exponent).add(nat(1))) }
+      }
+
+      count
+    }
+  }
+}

@@ -1,0 +1,36 @@
+import ./helpers { is_prime_by_division, mersenne, points_by_search }
+
+fn circle(text: Str) -> Circle { Circle.of(product.parse(text)) }
+
+test "the count matches a search" {
+  for n in 0..1500 {
+    expect circle("{n}").point_count() == nat(points_by_search(n).size)
+  }
+}
+
+test "the prime that's named is 4k + 3, and divides the number an odd number of times" {
+  for n in 1..1500 {
+    :empty(factor) = circle("{n}") else continue
+    prime = Int(factor.base.limbs[0])
+    expect is_prime_by_division(prime) and prime % 4 == 3 and factor.exponent % 2 == 1
+    expect n % prime.pow(factor.exponent) == 0 and n % prime.pow(factor.exponent + 1) != 0
+  }
+}
+
+test "odd powers in different terms pair up" {
+  expect circle(each("3*3*5", "21*7*15", "65539*5*65539")).point_count() == nat(8)
+  expect circle("65539 * {65539 * 65537}").point_count() == nat(8)
+  expect circle("{65539 * 65543} * {65543 * 65551} * {65551 * 65539}").point_count() == nat(4)
+}
+
+test "a prime is named without factoring the rest" {
+  hard = mersenne(521).mul(mersenne(607))
+  prime = each(nat(7), nat(65539))
+  expect circle("{hard.mul(prime)}") == :empty(Power { base: prime, exponent: 1 })
+}
+
+test "zeros, ones and huge exponents" {
+  expect circle("3*0") == :origin
+  expect circle("1^9*3^0*0^0") == :factored([])
+  expect circle("5^9223372036854775807").point_count() == nat(1).shl(65)
+}
