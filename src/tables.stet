@@ -1,0 +1,114 @@
+// Factors a circle into two smaller ones. Up to a turn by right angles, each of its points is the
+// product of just one point from each, so a circle of n points usually needs tables of about √n.
+import big { power }
+import ./circle { kind }
+import ./gaussian { Gaussian }
+import ./product { Power }
+import ./two_squares
+
+// Each list has points of the first quadrant, in order of angle.
+pub data Tables { rows: List<Gaussian>, columns: List<Gaussian> }
+
+spec fn product_of(factors: [Power]) -> Int {
+  last = factors.last() else return 1
+  product_of(factors[..factors.size - 1]) * power(last.base.value(), last.exponent)
+}
+
+// `factors` are the prime factors of a circle that has points.
+pub fn Tables.new(factors: [Power]) -> Tables {
+  // Any row times any column is on the circle.
+  claim every row in result.rows {
+    every column in result.columns { row.norm() * column.norm() == product_of(factors) }
+  }
+
+  var rows: List<Gaussian> = [Gaussian(1, 0)], columns: List<Gaussian> = [Gaussian(1, 0)]
+  spec var row_norm = 1
+  spec var column_norm = 1
+  goes_in_rows = share_out(factors)
+  for at, factor in factors {
+    invariant every row in rows { row.norm() == row_norm }
+    invariant every column in columns { column.norm() == column_norm }
+    invariant row_norm * column_norm == product_of(factors[..at])
+
+    if goes_in_rows[at] {
+      rows = products(rows, pieces(factor))
+      spec row_norm *= power(factor.base.value(), factor.exponent)
+    } else {
+      columns = products(columns, pieces(factor))
+      spec column_norm *= power(factor.base.value(), factor.exponent)
+    }
+  }
+
+  rows.sort_with(is_lower)
+  columns.sort_with(is_lower)
+  Tables { rows, columns }
+}
+
+// In the first quadrant of one circle, the order of angle is the order of height.
+fn is_lower(a: Gaussian, b: Gaussian) -> Bool { a.y.compare(b.y) < 0 }
+
+// Says which factors go in the rows, so that the two tables have about the same size.
+fn share_out(factors: [Power]) -> List<Bool> {
+  sizes = factors.map(factor => if kind(factor.base) == :split { factor.exponent + 1 } else { 1 })
+  largest_first = List.filled_by(sizes.size, at => at).sorted_by(at => -sizes[at])
+  var goes_in_rows = List.filled(factors.size, false), row_count = 1, column_count = 1
+  for at in largest_first {
+    goes_in_rows[at] = row_count < column_count
+    if goes_in_rows[at] { row_count *= sizes[at] } else { column_count *= sizes[at] }
+  }
+
+  goes_in_rows
+}
+
+// Returns the complex integers whose norm is this power of a prime, with one of each four that are
+// right angles apart.
+fn pieces(factor: Power) -> List<Gaussian> {
+  require kind(factor.base) != :inert or factor.exponent % 2 == 0
+  claim every piece in result { piece.norm() == power(factor.base.value(), factor.exponent) }
+
+  Power { base: prime, exponent } = factor
+  match kind(prime) {
+    :ramified => [two_squares.split(prime).pow(exponent)]
+    :inert => {
+      proof big.exponents_add(prime.value(), exponent / 2, exponent / 2)
+      [Gaussian.real(prime.pow(exponent / 2))]
+    }
+    :split => mixtures(two_squares.split(prime), exponent)
+  }
+}
+
+// Returns each product of `count` numbers, of which some are z and the rest are its conjugate.
+fn mixtures(z: Gaussian, count: Size) -> List<Gaussian> {
+  claim every mixture in result { mixture.norm() == power(z.norm(), count) }
+
+  var powers: List<Gaussian> = [Gaussian(1, 0)]
+  for done in 0..count {
+    invariant powers.size == done + 1
+    invariant every k, item in powers { item.norm() == power(z.norm(), k) }
+
+    powers.push(powers[done].mul(z))
+  }
+
+  var found = List<Gaussian>()
+  for k in 0..count + 1 {
+    proof big.exponents_add(z.norm(), k, count - k)
+    found.push(powers[k].mul(powers[count - k].conjugate()))
+  }
+
+  found
+}
+
+fn products(left: [Gaussian], right: [Gaussian]) -> List<Gaussian> {
+  claim every point in result {
+    any a in left {
+      any b in right { point.norm() == a.norm() * b.norm() }
+    }
+  }
+
+  var found = List<Gaussian>()
+  for a in left {
+    for b in right { found.push(a.mul(b).in_first_quadrant()) }
+  }
+
+  found
+}
