@@ -1,0 +1,167 @@
+// Yields the points of a circle's first quadrant in order of angle, without holding them all.
+//
+// Multiplying the columns by one row turns them all by the same angle, so each row gives a stream
+// of points that's already in order. A tournament tree merges those streams. In this quadrant y
+// rises with the angle, so the order is exact, and no angle is ever worked out.
+import big { Nat }
+import ./gaussian { Gaussian }
+import ./tables { Tables }
+import ./words
+
+// Points of the first quadrant, side by side. Each is `width` words of x, and as many of y.
+pub data Packed { width: Size, limbs: List<u64> }
+
+pub fn Packed.zeros(count: Size, width: Size) -> Packed {
+  Packed { width, limbs: words.zeros(2 * width * count) }
+}
+
+pub fn Packed.of(points: [Gaussian]) -> Packed {
+  var width = 1
+  for point in points {
+    width = max(width, max(point.x.magnitude.limbs.size, point.y.magnitude.limbs.size))
+  }
+
+  var limbs = List<u64>()
+  for point in points {
+    limbs.extend(point.x.magnitude.low_limbs(width))
+    limbs.extend(point.y.magnitude.low_limbs(width))
+  }
+
+  Packed { width, limbs }
+}
+
+pub fn Packed.count(self) -> Size { @limbs.size / (2 * @width) }
+
+pub fn Packed.point(self, at: Size) -> edit [u64] { @limbs[2 * at * @width..2 * (at + 1) * @width] }
+
+// A row's place in its stream, which goes once around the columns.
+type Cursor { column: Size, remaining: Size }
+
+// A row in the tournament. The key is the top 63 bits of its next y, which settle most matches.
+type Entrant { key: u64, row: Size }
+
+// The key of a row that has run out, which loses to any other.
+const finished = u64.max_value()
+
+pub type Sweep {
+  rows: Packed,
+  columns: Packed,
+  cursors: List<Cursor>,
+  heads: Packed,    // The next point of each row.
+  key_start: Size,  // The bit of y that a key is read from.
+
+  // The winner is at 0, and every other place has the loser of the match between the winners below
+  // it. Below place n are 2n and 2n + 1, and row r enters from place `tree.size + r`.
+  tree: List<Entrant>,
+}
+
+// It has no points until `restart` is called.
+pub fn Sweep.new(tables: Tables, squared_radius: Nat) -> Sweep {
+  radius_bits = squared_radius.bit_length().ceil_div(2)
+  Sweep {
+    rows: Packed.of(tables.rows),
+    columns: Packed.of(tables.columns),
+    cursors: tables.rows.map(row => Cursor {
+      column: first_column(row, tables.columns),
+      remaining: 0,
+    }),
+    heads: Packed.zeros(tables.rows.size, radius_bits.ceil_div(64)),
+    key_start: max(radius_bits - 64, 0),
+    tree: List.filled(tables.rows.size, Entrant { key: finished, row: 0 }),
+  }
+}
+
+// The products that reach 90° are turned back by a right angle, so a stream starts with those.
+fn first_column(row: Gaussian, columns: [Gaussian]) -> Size {
+  columns.partition_point(column => row.mul(column).x.sign() > 0) % columns.size
+}
+
+// The number of words in each coordinate that it yields.
+pub fn Sweep.width(self) -> Size { @heads.width }
+
+pub fn Sweep.is_finished(self) -> Bool { @tree[0].key == finished }
+
+// Goes back to the angle 0. A stream that has run out is already back at its first column.
+pub fn Sweep.restart(edit self) {
+  require @is_finished()
+
+  row_count = @tree.size
+  var winners = @tree + @tree
+  for row in 0..row_count {
+    @cursors[row].remaining = @columns.count()
+    winners[row_count + row] = @advance(row)
+  }
+
+  for place in reverse 1..row_count {
+    (left, right) = (winners[2 * place], winners[2 * place + 1])
+    (winners[place], @tree[place]) = if @beats(left, right) { (left, right) } else { (right, left) }
+  }
+
+  @tree[0] = winners[1]
+}
+
+// Returns the next `count` points, or as many as are left.
+pub fn Sweep.next_points(edit self, count: Size) -> Packed {
+  var points = Packed.zeros(0, @width())
+  for _ in 0..count {
+    if @is_finished() { break }
+    row = @tree[0].row
+    points.limbs.extend(@heads.point(row))
+    @replay(@advance(row))
+  }
+
+  points
+}
+
+// Plays the last winner's matches again, with the next point of its row.
+fn Sweep.replay(edit self, entrant: Entrant) {
+  var winner = entrant, place = (@tree.size + entrant.row) / 2
+  while place > 0 {
+    rival = @tree[place]
+    (winner, @tree[place]) = if @beats(rival, winner) { (rival, winner) } else { (winner, rival) }
+    place /= 2
+  }
+
+  @tree[0] = winner
+}
+
+fn Sweep.beats(self, a: Entrant, b: Entrant) -> Bool {
+  if a.key != b.key { return a.key < b.key }
+  words.is_less(@heads.point(a.row)[@width()..], @heads.point(b.row)[@width()..])
+}
+
+// Works out a row's next point.
+fn Sweep.advance(edit self, row: Size) -> Entrant {
+  Cursor { column, remaining } = @cursors[row]
+  if remaining == 0 { return Entrant { key: finished, row } }
+  @cursors[row] = Cursor { column: (column + 1) % @columns.count(), remaining: remaining - 1 }
+
+  multiply(edit @heads.point(row), @rows.point(row), @columns.point(column))
+  Entrant { key: words.bits_from(@heads.point(row)[@width()..], @key_start) >> 1, row }
+}
+
+// Multiplies two points of the first quadrant, and turns the product back into it. None of the four
+// partial products is longer than the radius, so they all fit and need no signs.
+fn multiply(edit product: [u64], a: [u64], b: [u64]) {
+  (a_x, a_y) = (a[..a.size / 2], a[a.size / 2..])
+  (b_x, b_y) = (b[..b.size / 2], b[b.size / 2..])
+  width = product.size / 2
+
+  product.fill(0)
+  words.add_product(edit product[..width], a_x, b_x)
+  words.add_product(edit product[width..], a_y, b_y)
+
+  // The real part is the difference of those two. Unless it's positive, the parts change places.
+  real = if words.is_less(product[width..], product[..width]) { 0 } else { width }
+  imaginary = width - real
+  if real == 0 {
+    _ = words.subtract(edit product[..width], product[width..])
+  } else {
+    _ = words.subtract(edit product[width..], product[..width])
+  }
+
+  edit imaginary_part = product[imaginary..imaginary + width]
+  imaginary_part.fill(0)
+  words.add_product(edit imaginary_part, a_x, b_y)
+  words.add_product(edit imaginary_part, a_y, b_x)
+}
