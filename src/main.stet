@@ -2,22 +2,25 @@ import cli
 import io
 import system
 import ./circle { Circle }
+import ./listing
 import ./product
 import ./summary
 
 // Finds the whole points on the circle x^2 + y^2 = N. Write N as a number or as a product, such as
 // 325 or '5^2*13'. Several arguments are multiplied together.
 type Command =
-  | count(n: Terms)  // count the points, and show how N's primes split
+  | points(n: Terms)  // list the points as "x y", in order of angle
+  | count(n: Terms)   // count the points, and show how N's primes split
 
 type Terms = List<Text> where it.size > 0
 
 Command is cli.Cli
 
 // The reasons that a run can end without its answer.
-table Exit    | code: u8 {
-  bad_input   | 2
-  lost_output | 3
+table Exit      | code: u8 {
+  nothing_found | 1
+  bad_input     | 2
+  lost_output   | 3
 }
 
 fn refuse(exit: Exit, message: Str) -> u8 {
@@ -26,13 +29,11 @@ fn refuse(exit: Exit, message: Str) -> u8 {
 
 fn read_circle(terms: [Text]) -> Circle { Circle.of(terms.flat_map(term => product.parse(term))) }
 
-fn print_summary(circle: Circle) -> u8 {
-  io.write_stdout(summary.describe(circle))
-  0
-}
+fn print_summary(circle: Circle) { io.write_stdout(summary.describe(circle)) }
 
-fn run(command: Command) -> u8 {
+fn run(command: Command) {
   match command {
+    :points(terms) => listing.write_points(read_circle(terms), text => io.write_stdout(text))
     :count(terms) => print_summary(read_circle(terms))
   }
 }
@@ -43,10 +44,16 @@ const closed_pipe_code = 141
 fn main() -> u8 {
   command = cli.read<Command>("circle") catch e { return cli.report(e) }
   run(command) catch e {
-    match e {
+    return match e {
+      listing.Refusal(:no_points(obstacle)) =>
+        refuse(:nothing_found, "no points: {summary.explain(obstacle)}")
+      listing.Refusal(:too_large) =>
+        refuse(:bad_input, "that circle can be counted, but is too large to list")
       product.Invalid(problem) => refuse(:bad_input, problem.message)
       io.Error(error) if error.reason == :closed => closed_pipe_code
       io.Error(error) => refuse(:lost_output, "the output is incomplete: {error}")
     }
   }
+
+  0
 }

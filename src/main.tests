@@ -9,6 +9,19 @@ fn refuses(exit_code: u8, message: Str) -> CommandResult {
   CommandResult { exit_code, stderr: "circle: {message}\n" }
 }
 
+test "points lists a circle, or says why it can't" with scenarios {
+  with_tool(() => {
+    expect run_command("points 5")
+      == prints(["2 1", "1 2", "-1 2", "-2 1", "-2 -1", "-1 -2", "1 -2", "2 -1"])
+    expect run_command("points 3^2") == prints(["3 0", "0 3", "-3 0", "0 -3"])
+    expect run_command("points 0") == prints(["0 0"])
+    expect run_command("points 315")
+      == refuses(1, "no points: the prime 7 is 3 mod 4, and its exponent (1) is odd")
+    expect run_command("points 65^99999999")
+      == refuses(2, "that circle can be counted, but is too large to list")
+  })
+}
+
 test "count shows how the primes split" with scenarios {
   with_tool(() => {
     for n in ["5850", "2*3^2*5^2*13", "65 90"] {
@@ -48,7 +61,7 @@ test "a wrong command line exits with 2" with scenarios {
 
 test "a reader that goes away ends the tool with 141" with scenarios {
   with_tool(() => {
-    process = start_command("count 25")
+    process = start_command(each("count 25", "points 25"))
     process.close_output()
     expect process.wait_for_exit(1m) == 141
   })

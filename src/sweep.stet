@@ -11,7 +11,7 @@ import ./words
 // Points of the first quadrant, side by side. Each is `width` words of x, and as many of y.
 pub data Packed { width: Size, limbs: List<u64> }
 
-pub fn Packed.zeros(count: Size, width: Size) -> Packed {
+fn Packed.zeros(count: Size, width: Size) -> Packed {
   Packed { width, limbs: words.zeros(2 * width * count) }
 }
 
@@ -32,7 +32,11 @@ pub fn Packed.of(points: [Gaussian]) -> Packed {
 
 pub fn Packed.count(self) -> Size { @limbs.size / (2 * @width) }
 
-pub fn Packed.point(self, at: Size) -> edit [u64] { @limbs[2 * at * @width..2 * (at + 1) * @width] }
+fn Packed.point(self, at: Size) -> edit [u64] { @limbs[2 * at * @width..2 * (at + 1) * @width] }
+
+pub fn Packed.x(self, at: Size) -> [u64] { @point(at)[..@width] }
+
+pub fn Packed.y(self, at: Size) -> [u64] { @point(at)[@width..] }
 
 // A row's place in its stream, which goes once around the columns.
 type Cursor { column: Size, remaining: Size }
@@ -127,7 +131,7 @@ fn Sweep.replay(edit self, entrant: Entrant) {
 
 fn Sweep.beats(self, a: Entrant, b: Entrant) -> Bool {
   if a.key != b.key { return a.key < b.key }
-  words.is_less(@heads.point(a.row)[@width()..], @heads.point(b.row)[@width()..])
+  words.is_less(@heads.y(a.row), @heads.y(b.row))
 }
 
 // Works out a row's next point.
@@ -137,7 +141,7 @@ fn Sweep.advance(edit self, row: Size) -> Entrant {
   @cursors[row] = Cursor { column: (column + 1) % @columns.count(), remaining: remaining - 1 }
 
   multiply(edit @heads.point(row), @rows.point(row), @columns.point(column))
-  Entrant { key: words.bits_from(@heads.point(row)[@width()..], @key_start) >> 1, row }
+  Entrant { key: words.bits_from(@heads.y(row), @key_start) >> 1, row }
 }
 
 // Multiplies two points of the first quadrant, and turns the product back into it. None of the four

@@ -1,0 +1,70 @@
+// Writes a circle's points, one to a line, counterclockwise from the positive x axis.
+import ./audit { Audit }
+import ./circle { Circle }
+import ./product { Power }
+import ./sweep { Packed, Sweep }
+import ./tables { Tables }
+import ./words { DecimalWriter }
+
+pub type Refusal = no_points(Power) | too_large
+
+// How each quadrant's points are made from those of the first.
+table Quadrant | is_swapped: Bool | is_left: Bool | is_below: Bool {
+  first        | false            | false         | false
+  second       | true             | true          | false
+  third        | false            | true          | true
+  fourth       | true             | false         | true
+}
+
+// Points are handled in batches of about this many words for each coordinate.
+const batch_words = 1 << 15
+
+pub fn write_points<E>(circle: Circle, write: fn([u8]) fails E) {
+  match circle {
+    :origin => write("0 0\n")
+    :empty(obstacle) => fail Refusal.no_points(obstacle)
+    :factored(factors) => {
+      count = circle.point_count().to_integer().to_int() else fail Refusal.too_large
+      if max(count, product.rough_bit_length(factors)) > Size.max_items() { fail Refusal.too_large }
+      write_quadrants(factors, count / 4, write)
+    }
+  }
+}
+
+// The first quadrant is swept four times, since it may be too large to keep.
+fn write_quadrants<E>(factors: [Power], points_in_each: Int, write: fn([u8]) fails E) {
+  squared_radius = product.multiply_out(factors)
+  var sweep = Sweep(Tables(factors), squared_radius)
+  batch_size = batch_words.ceil_div(sweep.width())
+  for quadrant in Quadrant.all {
+    var audit = Audit(squared_radius, sweep.width())
+    sweep.restart()
+    while not sweep.is_finished() {
+      points = sweep.next_points(batch_size)
+      if not audit.accepts(points) { panic("a point is off the circle or out of order") }
+      write(format(points, quadrant))
+    }
+
+    if audit.count != points_in_each { panic("the points don't match the predicted count") }
+  }
+}
+
+fn format(points: Packed, quadrant: Quadrant) -> List<u8> {
+  var text = List<u8>(), digits = DecimalWriter(points.width)
+  for at in 0..points.count() {
+    (x, y) = if quadrant.is_swapped {
+      (points.y(at), points.x(at))
+    } else {
+      (points.x(at), points.y(at))
+    }
+
+    if quadrant.is_left and not words.is_zero(x) { text.push('-') }
+    digits.write(x, edit text)
+    text.push(' ')
+    if quadrant.is_below and not words.is_zero(y) { text.push('-') }
+    digits.write(y, edit text)
+    text.push('\n')
+  }
+
+  text
+}
