@@ -16,7 +16,7 @@ pub fn Audit.new(squared_radius: Nat, width: Size) -> Audit {
 
 pub fn Audit.accepts(edit self, points: Packed) -> Bool {
   var norm = words.zeros(@squared_radius.size)
-  for at in 0..points.count() {
+  for at in 0..points.count {
     (x, y) = (points.x(at), points.y(at))
     norm.fill(0)
     words.add_product(edit norm, x, x)

@@ -1,4 +1,5 @@
 // Writes a circle's points, one to a line, counterclockwise from the positive x axis.
+import parallel
 import ./audit { Audit }
 import ./circle { Circle }
 import ./product { Power }
@@ -18,6 +19,9 @@ table Quadrant | is_swapped: Bool | is_left: Bool | is_below: Bool {
 
 // Points are handled in batches of about this many words for each coordinate.
 const batch_words = 1 << 15
+
+// A batch is formatted in this many parts, which the cores share.
+const parts_in_batch = 16
 
 pub fn write_points<E>(circle: Circle, write: fn([u8]) fails E) {
   match circle {
@@ -39,19 +43,37 @@ fn write_quadrants<E>(factors: [Power], points_in_each: Int, write: fn([u8]) fai
   for quadrant in Quadrant.all {
     var audit = Audit(squared_radius, sweep.width())
     sweep.restart()
-    while not sweep.is_finished() {
-      points = sweep.next_points(batch_size)
-      if not audit.accepts(points) { panic("a point is off the circle or out of order") }
-      write(format(points, quadrant))
+    var points = sweep.next_points(batch_size)
+    while points.count > 0 {
+      // One core sweeps the next batch, while the others check and format this one.
+      (text, next) = parallel.both_complete(
+        () => checked_text(points, quadrant, edit audit),
+        () => sweep.next_points(batch_size),
+      )
+
+      write(text)
+      points = next
     }
 
     if audit.count != points_in_each { panic("the points don't match the predicted count") }
   }
 }
 
-fn format(points: Packed, quadrant: Quadrant) -> List<u8> {
+fn checked_text(points: Packed, quadrant: Quadrant, edit audit: Audit) -> List<u8> {
+  (parts, is_right) = parallel.both_complete(
+    () => parallel.filled_by(parts_in_batch, part => format_part(points, part, quadrant)),
+    () => audit.accepts(points),
+  )
+
+  if not is_right { panic("a point is off the circle or out of order") }
+  var text = List<u8>()
+  for part in parts { text.extend(part) }
+  text
+}
+
+fn format_part(points: Packed, part: Int, quadrant: Quadrant) -> List<u8> {
   var text = List<u8>(), digits = DecimalWriter(points.width)
-  for at in 0..points.count() {
+  for at in points.count * part / parts_in_batch..points.count * (part + 1) / parts_in_batch {
     (x, y) = if quadrant.is_swapped {
       (points.y(at), points.x(at))
     } else {

@@ -9,10 +9,10 @@ import ./tables { Tables }
 import ./words
 
 // Points of the first quadrant, side by side. Each is `width` words of x, and as many of y.
-pub data Packed { width: Size, limbs: List<u64> }
+pub data Packed { count: Size, width: Size, limbs: List<u64> }
 
 fn Packed.zeros(count: Size, width: Size) -> Packed {
-  Packed { width, limbs: words.zeros(2 * width * count) }
+  Packed { count, width, limbs: words.zeros(2 * width * count) }
 }
 
 pub fn Packed.of(points: [Gaussian]) -> Packed {
@@ -27,22 +27,22 @@ pub fn Packed.of(points: [Gaussian]) -> Packed {
     limbs.extend(point.y.magnitude.low_limbs(width))
   }
 
-  Packed { width, limbs }
+  Packed { count: points.size, width, limbs }
 }
 
-pub fn Packed.count(self) -> Size { @limbs.size / (2 * @width) }
+inline fn Packed.point(self, at: Size) -> edit [u64] {
+  @limbs[2 * at * @width..2 * (at + 1) * @width]
+}
 
-fn Packed.point(self, at: Size) -> edit [u64] { @limbs[2 * at * @width..2 * (at + 1) * @width] }
+pub inline fn Packed.x(self, at: Size) -> [u64] { @point(at)[..@width] }
 
-pub fn Packed.x(self, at: Size) -> [u64] { @point(at)[..@width] }
-
-pub fn Packed.y(self, at: Size) -> [u64] { @point(at)[@width..] }
+pub inline fn Packed.y(self, at: Size) -> [u64] { @point(at)[@width..] }
 
 // A row's place in its stream, which goes once around the columns.
 type Cursor { column: Size, remaining: Size }
 
 // A row in the tournament. The key is the top 63 bits of its next y, which settle most matches.
-type Entrant { key: u64, row: Size }
+type Entrant { key: u64, row: Int }
 
 // The key of a row that has run out, which loses to any other.
 const finished = u64.max_value()
@@ -92,7 +92,7 @@ pub fn Sweep.restart(edit self) {
   row_count = @tree.size
   var winners = @tree + @tree
   for row in 0..row_count {
-    @cursors[row].remaining = @columns.count()
+    @cursors[row].remaining = @columns.count
     winners[row_count + row] = @advance(row)
   }
 
@@ -111,6 +111,7 @@ pub fn Sweep.next_points(edit self, count: Size) -> Packed {
     if @is_finished() { break }
     row = @tree[0].row
     points.limbs.extend(@heads.point(row))
+    points.count += 1
     @replay(@advance(row))
   }
 
@@ -122,7 +123,13 @@ fn Sweep.replay(edit self, entrant: Entrant) {
   var winner = entrant, place = (@tree.size + entrant.row) / 2
   while place > 0 {
     rival = @tree[place]
-    (winner, @tree[place]) = if @beats(rival, winner) { (rival, winner) } else { (winner, rival) }
+
+    // Who wins can't be predicted, so the two are swapped under a mask instead of by a branch.
+    mask = -Int(@beats(rival, winner))
+    key_change = (rival.key ^ winner.key) & u64.wrap(mask)
+    row_change = (rival.row ^ winner.row) & mask
+    @tree[place] = Entrant { key: rival.key ^ key_change, row: rival.row ^ row_change }
+    winner = Entrant { key: winner.key ^ key_change, row: winner.row ^ row_change }
     place /= 2
   }
 
@@ -138,15 +145,25 @@ fn Sweep.beats(self, a: Entrant, b: Entrant) -> Bool {
 fn Sweep.advance(edit self, row: Size) -> Entrant {
   Cursor { column, remaining } = @cursors[row]
   if remaining == 0 { return Entrant { key: finished, row } }
-  @cursors[row] = Cursor { column: (column + 1) % @columns.count(), remaining: remaining - 1 }
+  next_column = if column + 1 == @columns.count { 0 } else { column + 1 }
+  @cursors[row] = Cursor { column: next_column, remaining: remaining - 1 }
 
   multiply(edit @heads.point(row), @rows.point(row), @columns.point(column))
   Entrant { key: words.bits_from(@heads.y(row), @key_start) >> 1, row }
 }
 
-// Multiplies two points of the first quadrant, and turns the product back into it. None of the four
-// partial products is longer than the radius, so they all fit and need no signs.
+// Multiplies two points of the first quadrant, and turns the product back into it. The commonest
+// sizes are spelled out, so that each gets a copy of the code with its loops unrolled.
 fn multiply(edit product: [u64], a: [u64], b: [u64]) {
+  match (product.size, a.size, b.size) {
+    (2, 2, 2) => multiply_any(edit product[..2], a[..2], b[..2])
+    (4, 2, 2) => multiply_any(edit product[..4], a[..2], b[..2])
+    else => multiply_any(edit product, a, b)
+  }
+}
+
+// None of the four partial products is larger than the radius, so they all fit and need no signs.
+inline fn multiply_any(edit product: [u64], a: [u64], b: [u64]) {
   (a_x, a_y) = (a[..a.size / 2], a[a.size / 2..])
   (b_x, b_y) = (b[..b.size / 2], b[b.size / 2..])
   width = product.size / 2

@@ -7,7 +7,7 @@ fn Sweep.drain(edit self) -> List<Gaussian> {
   @restart()
   while not @is_finished() {
     points = @next_points(5)
-    for at in 0..points.count() {
+    for at in 0..points.count {
       x = Nat.from_limbs(points.x(at)).to_integer()
       y = Nat.from_limbs(points.y(at)).to_integer()
       found.push(Gaussian { x, y })
