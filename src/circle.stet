@@ -5,9 +5,12 @@ import ./naturals { nat }
 import ./product { Power }
 
 pub type Circle =
-  | origin                 // The radius is 0.
-  | empty(Power)           // This prime factor rules out every point.
-  | factored(List<Power>)  // These are all the prime factors, in order, and none rules points out.
+  // The radius is 0.
+  | origin
+  // A prime factor rules out every point. The squared radius is as it was given.
+  | empty(obstacle: Power, squared_radius: List<Power>)
+  // These are all the prime factors, in order, and none of them rules points out.
+  | factored(List<Power>)
 
 // What a prime does among the complex integers.
 pub type Kind =
@@ -24,7 +27,7 @@ pub fn kind(prime: Nat) -> Kind {
 
 // This stops at the first prime that rules points out, since the rest may be too hard to factor.
 pub fn Circle.of(squared_radius: [Power]) -> Circle {
-  claim if succeeds and result is :empty(factor) {
+  claim if succeeds and result is :empty(factor, _) {
     factor.base.value() % 4 == 3 and factor.exponent % 2 == 1
   }
 
@@ -38,7 +41,7 @@ pub fn Circle.of(squared_radius: [Power]) -> Circle {
   var factoring = Factoring(terms)
   loop {
     found = factoring.found()
-    if found.first_where(rules_points_out) is some(obstacle) { return :empty(obstacle) }
+    if found.first_where(rules_points_out) is some(obstacle) { return :empty(obstacle, terms) }
     if factoring.is_complete() { return :factored(found) }
     factoring.advance()
   }
@@ -50,14 +53,17 @@ fn rules_points_out(factor: Power) -> Bool {
 
 // Predicts the number of points, by Jacobi's two-square theorem.
 pub fn Circle.point_count(self) -> Nat {
-  claim (result.value() == 0) == (self is :empty(_))
+  claim (result.value() == 0) == (self is :empty(_, _))
+  claim result.value() == 1 or result.value() % 4 == 0
 
   match self {
     :origin => nat(1)
-    :empty(_) => nat(0)
+    :empty(_, _) => nat(0)
     :factored(factors) => {
       var count = nat(4)
       for factor in factors {
+        invariant count.value() > 0 and count.value() % 4 == 0
+
         if kind(factor.base) == :split { count = count.mul(nat(factor.exponent).add(nat(1))) }
       }
 

@@ -10,7 +10,7 @@ test "the count matches a search" {
 
 test "the prime that's named is 4k + 3, and divides the number an odd number of times" {
   for n in 1..1500 {
-    :empty(factor) = circle("{n}") else continue
+    :empty(factor, _) = circle("{n}") else continue
     prime = Int(factor.base.limbs[0])
     expect is_prime_by_division(prime) and prime % 4 == 3 and factor.exponent % 2 == 1
     expect n % prime.pow(factor.exponent) == 0 and n % prime.pow(factor.exponent + 1) != 0
@@ -26,7 +26,8 @@ test "odd powers in different terms pair up" {
 test "a prime is named without factoring the rest" {
   hard = mersenne(521).mul(mersenne(607))
   prime = each(nat(7), nat(65539))
-  expect circle("{hard.mul(prime)}") == :empty(Power { base: prime, exponent: 1 })
+  terms = product.parse("{hard.mul(prime)}")
+  expect Circle.of(terms) == :empty(Power { base: prime, exponent: 1 }, terms)
 }
 
 test "zeros, ones and huge exponents" {

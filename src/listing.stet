@@ -26,7 +26,7 @@ const parts_in_batch = 16
 pub fn write_points<E>(circle: Circle, write: fn([u8]) fails E) {
   match circle {
     :origin => write("0 0\n")
-    :empty(obstacle) => fail Refusal.no_points(obstacle)
+    :empty(obstacle, _) => fail Refusal.no_points(obstacle)
     :factored(factors) => {
       count = circle.point_count().to_integer().to_int() else fail Refusal.too_large
       if max(count, product.rough_bit_length(factors)) > Size.max_items() { fail Refusal.too_large }

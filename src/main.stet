@@ -4,13 +4,15 @@ import system
 import ./circle { Circle }
 import ./listing
 import ./product
+import ./smallest { PointCount }
 import ./summary
 
 // Finds the whole points on the circle x^2 + y^2 = N. Write N as a number or as a product, such as
 // 325 or '5^2*13'. Several arguments are multiplied together.
 type Command =
-  | points(n: Terms)  // list the points as "x y", in order of angle
-  | count(n: Terms)   // count the points, and show how N's primes split
+  | points(n: Terms)              // list the points as "x y", in order of angle
+  | count(n: Terms)               // count the points, and show how N's primes split
+  | smallest(points: PointCount)  // find the smallest circle with exactly this many points
 
 type Terms = List<Text> where it.size > 0
 
@@ -29,12 +31,19 @@ fn refuse(exit: Exit, message: Str) -> u8 {
 
 fn read_circle(terms: [Text]) -> Circle { Circle.of(terms.flat_map(term => product.parse(term))) }
 
+type ImpossibleCount { count: PointCount }
+
+fn print_smallest(count: PointCount) {
+  print_summary(smallest.with_exactly(count) else fail ImpossibleCount { count })
+}
+
 fn print_summary(circle: Circle) { io.write_stdout(summary.describe(circle)) }
 
 fn run(command: Command) {
   match command {
     :points(terms) => listing.write_points(read_circle(terms), text => io.write_stdout(text))
     :count(terms) => print_summary(read_circle(terms))
+    :smallest(count) => print_smallest(count)
   }
 }
 
@@ -49,6 +58,8 @@ fn main() -> u8 {
         refuse(:nothing_found, "no points: {summary.explain(obstacle)}")
       listing.Refusal(:too_large) =>
         refuse(:bad_input, "that circle can be counted, but is too large to list")
+      ImpossibleCount { count } =>
+        refuse(:nothing_found, "no circle around the origin has {count} points: they come in fours")
       product.Invalid(problem) => refuse(:bad_input, problem.message)
       io.Error(error) if error.reason == :closed => closed_pipe_code
       io.Error(error) => refuse(:lost_output, "the output is incomplete: {error}")

@@ -37,8 +37,11 @@ test "count shows how the primes split" with scenarios {
 
     expect run_command("count 0") == prints(["points: 1", "squared radius: 0"])
     expect run_command("count 1") == prints(["points: 4", "squared radius: 1", "factors: 1"])
-    expect run_command("count 3^2*7^3")
-      == prints(["points: 0", "reason: the prime 7 is 3 mod 4, and its exponent (3) is odd"])
+    expect run_command("count 3^2*7^3") == prints([
+      "points: 0",
+      "squared radius: 3087",
+      "reason: the prime 7 is 3 mod 4, and its exponent (3) is odd",
+    ])
   })
 }
 
@@ -50,12 +53,25 @@ test "a squared radius of over 1,000 digits is shown as a product" with scenario
   })
 }
 
+test "smallest describes the circle that it finds" with scenarios {
+  with_tool(() => {
+    for (count, n) in [(0, "3"), (1, "0"), (4, "1"), (24, "325"), (4000000028, "5^1000000006")] {
+      expect run_command("smallest {count}") == run_command("count {n}")
+    }
+
+    expect run_command("smallest 10")
+      == refuses(1, "no circle around the origin has 10 points: they come in fours")
+  })
+}
+
 test "a wrong command line exits with 2" with scenarios {
   with_tool(() => {
     expect run_command("count -5") == refuses(2, product.Invalid.not_a_product.message)
     expect run_command("count 4^9223372036854775807")
       == refuses(2, product.Invalid.huge_exponent.message)
-    for arguments in ["", "count", "325"] { expect run_command(arguments).exit_code == 2 }
+    for arguments in ["", "count", "325", "smallest -4", "smallest x"] {
+      expect run_command(arguments).exit_code == 2
+    }
   })
 }
 

@@ -10,7 +10,8 @@ pub fn describe(circle: Circle) -> Text {
   count = "points: {circle.point_count()}\n"
   match circle {
     :origin => "{count}squared radius: 0\n"
-    :empty(obstacle) => "{count}reason: {explain(obstacle)}\n"
+    :empty(obstacle, terms) =>
+      "{count}squared radius: {show_number(terms)}\nreason: {explain(obstacle)}\n"
     :factored(factors) => count + describe_factors(factors)
   }
 }
@@ -20,8 +21,7 @@ pub fn explain(obstacle: Power) -> Text {
 }
 
 fn describe_factors(factors: [Power]) -> Text {
-  as_product = product.show(factors)
-  var text = "squared radius: {in_digits(factors) else as_product}\nfactors: {as_product}\n"
+  var text = "squared radius: {show_number(factors)}\nfactors: {product.show(factors)}\n"
   for factor in factors {
     if not two_squares.can_split(factor.base) { continue }
     piece = two_squares.split(factor.base)
@@ -31,8 +31,11 @@ fn describe_factors(factors: [Power]) -> Text {
   text
 }
 
-fn in_digits(factors: [Power]) -> Text? {
-  if product.rough_bit_length(factors) > 4 * max_digits_shown { return none }
-  digits = product.multiply_out(factors).decimal()
-  if digits.size <= max_digits_shown { digits } else { none }
+fn show_number(terms: [Power]) -> Text {
+  if product.rough_bit_length(terms) <= 4 * max_digits_shown {
+    digits = product.multiply_out(terms).decimal()
+    if digits.size <= max_digits_shown { return digits }
+  }
+
+  product.show(terms)
 }
