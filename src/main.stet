@@ -10,11 +10,15 @@ import ./summary
 // Finds the whole points on the circle x^2 + y^2 = N. Write N as a number or as a product, such as
 // 325 or '5^2*13'. Several arguments are multiplied together.
 type Command =
-  | points(n: Terms)              // list the points as "x y", in order of angle
-  | count(n: Terms)               // count the points, and show how N's primes split
-  | smallest(points: PointCount)  // find the smallest circle with exactly this many points
+  | points(n: Terms)                      // list the points as "x y", in order of angle
+  | count(n: Terms)                       // count the points, and show how N's primes split
+  | smallest(points: PointCount, Search)  // find the smallest circle with exactly this many points
 
 type Terms = List<Text> where it.size > 0
+
+data Search {
+  at_least: Bool,  // allow more points, if that makes the circle smaller
+}
 
 Command is cli.Cli
 
@@ -33,8 +37,9 @@ fn read_circle(terms: [Text]) -> Circle { Circle.of(terms.flat_map(term => produ
 
 type ImpossibleCount { count: PointCount }
 
-fn print_smallest(count: PointCount) {
-  print_summary(smallest.with_exactly(count) else fail ImpossibleCount { count })
+fn find_smallest(count: PointCount, search: Search) -> Circle {
+  if search.at_least { return smallest.with_at_least(count) }
+  smallest.with_exactly(count) else fail ImpossibleCount { count }
 }
 
 fn print_summary(circle: Circle) { io.write_stdout(summary.describe(circle)) }
@@ -43,7 +48,7 @@ fn run(command: Command) {
   match command {
     :points(terms) => listing.write_points(read_circle(terms), text => io.write_stdout(text))
     :count(terms) => print_summary(read_circle(terms))
-    :smallest(count) => print_smallest(count)
+    :smallest(count, search) => print_summary(find_smallest(count, search))
   }
 }
 

@@ -59,6 +59,7 @@ test "smallest describes the circle that it finds" with scenarios {
       expect run_command("smallest {count}") == run_command("count {n}")
     }
 
+    expect run_command("smallest 18 --at-least") == run_command("count 325")
     expect run_command("smallest 10")
       == refuses(1, "no circle around the origin has 10 points: they come in fours")
   })

@@ -3,6 +3,7 @@
 // Only primes 4k + 1 add points. One with the exponent e offers e + 1 choices, and a quadrant has
 // the product of the choices. So the smallest circle uses the first few of those primes, and gives
 // no prime more choices than the one before it.
+import big { Nat }
 import ./circle { Circle }
 import ./factoring { Factoring }
 import ./naturals { is_less, nat }
@@ -68,4 +69,48 @@ fn largest_prime_factor(n: Int) -> Int {
   while not factoring.is_complete() { factoring.advance() }
   factors = factoring.found()
   Int(factors[factors.size - 1].base.to_u64() else panic("a factor is larger than its number"))
+}
+
+// A count below 2^63 leaves some prime below 5^5 unused. Trading five or more 5s for that prime
+// shrinks the circle, and loses no points if that's half of them, rounded up.
+const highest_power_of_five = 8
+
+// A product of the first few primes, and how many choices the later ones have to offer.
+type Partial { value: Nat, factors: List<Power>, needed: Int }
+
+// This adds a prime at a time, and keeps only the partial products that might still be best.
+pub fn with_at_least(count: PointCount) -> Circle {
+  if count <= 1 { return :origin }
+
+  var partials: List<Partial> = [Partial { value: nat(1), factors: [], needed: count.ceil_div(4) }]
+  while partials[0].needed > 1 { partials = unbeaten(partials.flat_map(extensions)) }
+  :factored(partials[0].factors)
+}
+
+// Returns each useful way to add the next prime. A finished product stays as it is.
+fn extensions(partial: Partial) -> List<Partial> {
+  if partial.needed == 1 { return [partial] }
+
+  highest_exponent = partial.factors.last()?.exponent else highest_power_of_five
+  prime = nat(split_primes[partial.factors.size])
+  List.filled_by(highest_exponent, below => {
+    exponent = below + 1
+    Partial {
+      value: partial.value.mul(prime.pow(exponent)),
+      factors: partial.factors + [Power { base: prime, exponent }],
+      needed: partial.needed.ceil_div(exponent + 1),
+    }
+  })
+}
+
+// Sorts the products, and drops each that needs at least as many choices as a smaller one does.
+fn unbeaten(take partials: List<Partial>) -> List<Partial> {
+  partials.sort_with((a, b) => is_less(a.value, b.value))
+  var kept = List<Partial>()
+  for partial in take partials {
+    if kept.last() is some(smaller) and smaller.needed <= partial.needed { continue }
+    kept.push(partial)
+  }
+
+  kept
 }

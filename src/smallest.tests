@@ -1,5 +1,3 @@
-import big { Nat }
-
 fn squared_radius(circle: Circle?) -> Nat {
   some(:factored(factors)) = circle else panic("expected a circle with points")
   multiply_out(factors)
@@ -49,4 +47,33 @@ type Choices = Int where 0 < it < 1 << 61
 
 test "the circle has the count that was asked for" (choices: Choices) {
   expect with_exactly(4 * choices)?.point_count() == nat(4 * choices)
+}
+
+test "the first circle with at least each count is the one that a tally finds" {
+  var record = 1
+  for n, count in tally(500_000) {
+    for wanted in record + 1..=count { expect squared_radius(with_at_least(wanted)) == nat(n) }
+    record = max(record, count)
+  }
+
+  expect with_at_least(0) == :origin and with_at_least(1) == :origin
+}
+
+// Dropping one prime at most halves a count, so the best count is less than twice the least.
+test "at least so many is the best of the exact counts from there up" {
+  least = each(49, 100, 257, 1000)
+  var best = squared_radius(with_exactly(4 * least))
+  for choices in least..2 * least {
+    rival = squared_radius(with_exactly(4 * choices))
+    if is_less(rival, best) { best = rival }
+  }
+
+  expect squared_radius(with_at_least(4 * least)) == best
+}
+
+test "the two searches agree on large counts" {
+  least = each(1_000_000, 1_000_000_000_000, 1 << 62)
+  found = with_at_least(least)
+  count = found.point_count().to_integer().to_int() else panic("it's less than twice the least")
+  expect count >= least and with_exactly(count) == found
 }
