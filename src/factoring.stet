@@ -1,9 +1,13 @@
 // Finds a number's prime factors in rounds, so that a caller can stop once it knows enough.
 import big { Nat }
+import ./ecm
 import ./naturals { divide, exact_root, is_less, modulo_word, nat }
 import ./primes
 import ./product { Power }
 import ./rho
+
+// Rho is the quicker method for factors of up to about ten digits.
+const longest_rho_lap = 1 << 16
 
 // The number is the product of `exponents` and `remaining`. Between rounds, no prime in the former
 // divides anything in the latter, so the exponents are final.
@@ -76,12 +80,16 @@ fn divide_out(edit n: Nat, prime: Nat) -> Int {
 
 // Writes a composite that has no small primes as a product of smaller numbers.
 fn split_composite(n: Nat) -> List<Nat> {
-  // A search for a divisor would take as long over p² as over a product of two such primes.
+  if rho.find_divisor(n, longest_rho_lap) is some(small) {
+    return [small, divide(n, small).quotient]
+  }
+
+  // The curves would take as long over p² as over a product of two such primes.
   for degree in primes.small_primes {
     if degree * primes.small_prime_bits > n.bit_length() { break }
     if exact_root(n, degree) is some(root) { return List.filled(degree, root) }
   }
 
-  divisor = rho.find_divisor(n, Int.max_value()) else panic("the search has no limit")
+  divisor = ecm.find_divisor(n)
   [divisor, divide(n, divisor).quotient]
 }
