@@ -21,6 +21,17 @@ expect_text() {
 expect_exit 0 "$PROGRAM" count '5^2 * 13'
 expect_text out 'points: 24'
 
+expect_exit 1 "$PROGRAM" points 21
+expect_text err 'the prime 3 '
+
+expect_exit 0 "$PROGRAM" smallest 9223372036854775807 --at-least
+expect_text out 'factors: 5^'
+
+if [ -w /dev/full ]; then
+  expect_exit 3 sh -c '"$PROGRAM" points 25 > /dev/full'
+  expect_text err 'the output is incomplete'
+fi
+
 expect_exit 2 "$PROGRAM" count 2.5
 expect_text err 'a squared radius is a whole number'
 
