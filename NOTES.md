@@ -14,3 +14,15 @@
 4. The points come in order of angle, however close two of them are.
 5. When there are no points, the prime that's named really makes them impossible.
 6. The circle that's called the smallest has the points that were asked for, and no smaller one has.
+
+## Other rules
+- A product's terms needn't be prime or in order, and may have spaces around them. Anything to the
+  power 0 is 1, even 0.
+- If several primes rule points out, the one that's named is the first that's found, and the rest of
+  N isn't factored. If any is below 65,536, that's the smallest.
+- The smallest circle with exactly 0 points has the squared radius 3, since only whole ones count.
+- A squared radius of over 1,000 digits is shown as a product, which the commands accept as input.
+- Each prime's exponent, and the count given to `smallest`, have to be below 2^63.
+- `points` refuses a circle with over 2^48 points, or a squared radius of over about 2^48 bits.
+  `count` accepts both.
+- If the reader closes the pipe, as `head` does, the command ends quietly with 141.
