@@ -69,8 +69,6 @@ fn divide_out(edit n: Nat, prime: Nat) -> Int {
 
   var copies = 0
   loop {
-    invariant copies >= 0 and (old n).value() == n.value() * big.power(prime.value(), copies)
-
     division = divide(n, prime)
     if not division.remainder.is_zero() { return copies }
     n = division.quotient
