@@ -2,7 +2,7 @@
 import big { Nat }
 import ./factoring { Factoring }
 import ./naturals { nat }
-import ./product { Power }
+import ./product { Power, product_of }
 
 pub type Circle =
   // The radius is 0.
@@ -11,6 +11,13 @@ pub type Circle =
   | empty(obstacle: Power, squared_radius: List<Power>)
   // These are all the prime factors, in order, and none of them rules points out.
   | factored(List<Power>)
+
+pub spec fn Circle.squared_radius(self) -> Int {
+  match self {
+    :origin => 0
+    :empty(_, terms) | :factored(terms) => product_of(terms)
+  }
+}
 
 // What a prime does among the complex integers.
 pub type Kind =
@@ -27,6 +34,9 @@ pub fn kind(prime: Nat) -> Kind {
 
 // This stops at the first prime that rules points out, since the rest may be too hard to factor.
 pub fn Circle.of(squared_radius: [Power]) -> Circle {
+  // The factors multiply back to the number that was given.
+  claim if succeeds { result.squared_radius() == product_of(squared_radius) }
+
   claim if succeeds and result is :empty(factor, _) {
     factor.base.value() % 4 == 3 and factor.exponent % 2 == 1
   }
@@ -35,12 +45,14 @@ pub fn Circle.of(squared_radius: [Power]) -> Circle {
     every factor in factors { factor.base.value() % 4 != 3 or factor.exponent % 2 == 0 }
   }
 
-  terms = squared_radius.filter(term => term.exponent > 0 and term.base != nat(1))
+  terms = product.without_ones(squared_radius)
   if terms.any(term => term.base.is_zero()) { return :origin }
 
   var factoring = Factoring(terms)
   loop {
-    found = factoring.found()
+    invariant factoring.number() == product_of(squared_radius)
+
+    found = factoring.found
     if found.first_where(rules_points_out) is some(obstacle) { return :empty(obstacle, terms) }
     if factoring.is_complete() { return :factored(found) }
     factoring.advance()

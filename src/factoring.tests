@@ -3,7 +3,7 @@ import ./helpers { is_prime_by_division, mersenne }
 fn factors(text: Str) -> List<Power> {
   var factoring = Factoring(product.parse(text))
   while not factoring.is_complete() { factoring.advance() }
-  factoring.found()
+  factoring.found
 }
 
 test "the factors are prime, in order, and multiply back to the number" (a: u32, b: u32) {
@@ -37,4 +37,9 @@ test "a prime that's given splits a term that would be too hard" {
 
 test "an exponent that overflows is refused" {
   expect factors(each("25^9223372036854775807", "5^9223372036854775807 * 5")) fails :huge_exponent
+}
+
+test "a large prime that's given twice is found once" {
+  prime = mersenne(89)
+  expect product.show(factors("{prime}^2 * 65537 * {prime}^3")) == "65537 * {prime}^5"
 }

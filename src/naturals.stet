@@ -8,6 +8,8 @@ pub fn nat(n: Int) -> Nat {
   Nat.from_u64(u64(n))
 }
 
+pub fn is_one(n: Nat) -> Bool { n.to_u64() == 1 }
+
 pub fn is_less(a: Nat, b: Nat) -> Bool { a.compare(b) < 0 }
 
 pub fn subtract(a: Nat, b: Nat) -> Nat { a.checked_sub(b) else panic("a difference is negative") }

@@ -1,8 +1,33 @@
 // Numbers that are written as products of powers, such as 5^2 * 13.
 import big { Nat }
-import ./naturals { nat }
+import ./naturals { is_one, nat }
 
 pub data Power { base: Nat, exponent: Int where it >= 0 }
+
+pub spec fn Power.value(self) -> Int { big.power(@base.value(), @exponent) }
+
+// The number that a product stands for, which may be far too long to work out.
+pub spec fn product_of(powers: [Power]) -> Int {
+  claim result >= 0
+  claim (result == 0) == any power in powers { power.base.value() == 0 and power.exponent > 0 }
+
+  last = powers.last() else return 1
+  product_of(powers[..powers.size - 1]) * last.value()
+}
+
+pub proof fn power_of_one(exponent: Int) { claim big.power(1, exponent) == 1 }
+
+pub proof fn product_of_joined(left: [Power], right: [Power]) {
+  claim product_of(left + right) == product_of(left) * product_of(right)
+}
+
+pub proof fn product_around(powers: [Power], at: Int) {
+  require 0 <= at < powers.size
+  claim product_of(powers) == powers[at].value() * product_of(powers[..at] + powers[at + 1..])
+
+  product_of_joined(powers[..at + 1], powers[at + 1..])
+  product_of_joined(powers[..at], powers[at + 1..])
+}
 
 pub Power is Shown {
   fn text(self) -> Text {
@@ -33,7 +58,25 @@ pub fn show(powers: [Power]) -> Text {
   if powers.is_empty() { "1" } else { powers.map(power => power.text()).join(" * ") }
 }
 
+// Leaves out the terms that equal 1.
+pub fn without_ones(powers: [Power]) -> List<Power> {
+  claim product_of(result) == product_of(powers)
+  claim every power in result { power.exponent > 0 and power.base.value() != 1 }
+
+  var kept = List<Power>()
+  for at, power in powers {
+    invariant product_of(kept) == product_of(powers[..at])
+
+    proof power_of_one(power.exponent)
+    if power.exponent > 0 and not is_one(power.base) { kept.push(power) }
+  }
+
+  kept
+}
+
 pub fn multiply_out(powers: [Power]) -> Nat {
+  claim result.value() == product_of(powers)
+
   var total = nat(1)
   for power in powers { total = total.mul(power.base.pow(power.exponent)) }
   total

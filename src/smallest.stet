@@ -67,7 +67,7 @@ fn composite_shares(primes: [Int]) -> List<Int> {
 fn largest_prime_factor(n: Int) -> Int {
   var factoring = Factoring([Power { base: nat(n), exponent: 1 }])
   while not factoring.is_complete() { factoring.advance() }
-  factors = factoring.found()
+  factors = factoring.found
   Int(factors[factors.size - 1].base.to_u64() else panic("a factor is larger than its number"))
 }
 

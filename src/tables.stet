@@ -3,16 +3,11 @@
 import big { power }
 import ./circle { kind }
 import ./gaussian { Gaussian }
-import ./product { Power }
+import ./product { Power, product_of }
 import ./two_squares
 
 // Each list has points of the first quadrant, in order of angle.
 pub data Tables { rows: List<Gaussian>, columns: List<Gaussian> }
-
-spec fn product_of(factors: [Power]) -> Int {
-  last = factors.last() else return 1
-  product_of(factors[..factors.size - 1]) * power(last.base.value(), last.exponent)
-}
 
 // `factors` are the prime factors of a circle that has points.
 pub fn Tables.new(factors: [Power]) -> Tables {

@@ -1,0 +1,35 @@
+// Lemmas for the claims in factoring.stet.
+part of factoring
+
+proof fn power_of_multiple(rest: Int, prime: Int, copies: Int, exponent: Int) {
+  require copies >= 0, exponent >= 0
+  claim power(rest * power(prime, copies), exponent)
+    == power(rest, exponent) * power(prime, copies * exponent)
+
+  if exponent > 0 {
+    power_of_multiple(rest, prime, copies, exponent - 1)
+    big.exponents_add(prime, copies, copies * (exponent - 1))
+  }
+}
+
+proof fn product_without(terms: [Power], at: Int) {
+  require 0 <= at < terms.size
+  claim product_of(terms) == terms[at].value() * product_of(terms.swap_removed(at))
+
+  if at < terms.size - 1 {
+    (front, rest) = (terms[..terms.size - 1], terms.swap_removed(at))
+    product.product_around(front, at)
+    product.product_around(rest, at)
+    prove rest[..at] + rest[at + 1..] == front[..at] + front[at + 1..]
+  }
+}
+
+proof fn product_of_copies(terms: [Power], term: Power) {
+  require every other in terms { other == term }
+  claim product_of(terms) == power(term.base.value(), terms.size * term.exponent)
+
+  if not terms.is_empty() {
+    product_of_copies(terms[..terms.size - 1], term)
+    big.exponents_add(term.base.value(), (terms.size - 1) * term.exponent, term.exponent)
+  }
+}
