@@ -3,6 +3,9 @@ import big { Nat }
 import ./factoring { Factoring }
 import ./naturals { nat }
 import ./product { Power, product_of }
+import ./theory/divisors { divides, exponent_in, is_prime }
+import ./theory/obstacles
+import ./theory/points { count_on }
 
 pub type Circle =
   // The radius is 0.
@@ -41,6 +44,16 @@ pub fn Circle.of(squared_radius: [Power]) -> Circle {
     factor.base.value() % 4 == 3 and factor.exponent % 2 == 1
   }
 
+  // The obstacle divides that number. If it's really prime, it has just the exponent that's given
+  // with it, and the circle has no points.
+  claim if succeeds and result is :empty(factor, _) {
+    (n, prime) = (product_of(squared_radius), factor.base.value())
+    divides(factor.value(), n)
+      and if is_prime(prime) {
+        exponent_in(n, prime) == factor.exponent and count_on(n) == 0
+      }
+  }
+
   claim if succeeds and result is :factored(factors) {
     every factor in factors { factor.base.value() % 4 != 3 or factor.exponent % 2 == 0 }
   }
@@ -53,7 +66,12 @@ pub fn Circle.of(squared_radius: [Power]) -> Circle {
     invariant factoring.number() == product_of(squared_radius)
 
     found = factoring.found
-    if found.first_where(rules_points_out) is some(obstacle) { return :empty(obstacle, terms) }
+    if found.first_where(rules_points_out) is some(obstacle) {
+      proof factoring.exponent_is_final(obstacle)
+      proof obstacles.odd_exponent_leaves_no_points(obstacle.base.value(), factoring.number())
+      return :empty(obstacle, terms)
+    }
+
     if factoring.is_complete() { return :factored(found) }
     factoring.advance()
   }

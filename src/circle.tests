@@ -35,3 +35,13 @@ test "zeros, ones and huge exponents" {
   expect circle("1^9*3^0*0^0") == :factored([])
   expect circle("5^9223372036854775807").point_count() == nat(1).shl(65)
 }
+
+test "of several small primes that rule points out, the smallest is named" {
+  expect circle("65519 * 11^3 * 3^2 * 65539") is :empty(factor, _) and factor.text() == "11^3"
+}
+
+test "a large prime's exponent counts its copies in terms that aren't factored" {
+  (prime, hard) = (mersenne(89), mersenne(521).mul(mersenne(607)))
+  expect circle("{hard.mul(prime)}^2 * {prime}") is :empty(factor, _)
+    and factor == Power { base: prime, exponent: 3 }
+}

@@ -1,6 +1,7 @@
 // Numbers that are written as products of powers, such as 5^2 * 13.
 import big { Nat }
 import ./naturals { is_one, nat }
+import ./theory/divisors { divides, is_prime }
 
 pub data Power { base: Nat, exponent: Int where it >= 0 }
 
@@ -15,6 +16,13 @@ pub spec fn product_of(powers: [Power]) -> Int {
   product_of(powers[..powers.size - 1]) * last.value()
 }
 
+// The bases are above 1 and in order, and none is repeated.
+pub spec fn is_rising(powers: [Power]) -> Bool {
+  every j, power in powers {
+    power.base.value() > 1 and every i in 0..j { powers[i].base.value() < power.base.value() }
+  }
+}
+
 pub proof fn power_of_one(exponent: Int) { claim big.power(1, exponent) == 1 }
 
 pub proof fn product_of_joined(left: [Power], right: [Power]) {
@@ -27,6 +35,19 @@ pub proof fn product_around(powers: [Power], at: Int) {
 
   product_of_joined(powers[..at + 1], powers[at + 1..])
   product_of_joined(powers[..at], powers[at + 1..])
+}
+
+pub proof fn prime_divides_a_term(prime: Int, powers: [Power]) {
+  require is_prime(prime)
+  claim divides(prime, product_of(powers))
+    == any power in powers { power.exponent > 0 and divides(prime, power.base.value()) }
+
+  if powers.last() is some(last) {
+    front = powers[..powers.size - 1]
+    prime_divides_a_term(prime, front)
+    divisors.prime_divides_power(prime, last.base.value(), last.exponent)
+    divisors.prime_divides_a_factor(prime, product_of(front), last.value())
+  }
 }
 
 pub Power is Shown {

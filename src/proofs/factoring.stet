@@ -33,3 +33,49 @@ proof fn product_of_copies(terms: [Power], term: Power) {
     big.exponents_add(term.base.value(), (terms.size - 1) * term.exponent, term.exponent)
   }
 }
+
+proof fn parts_have_no_new_divisors(found: [Power], rest: Int, prime: Int, copies: Int) {
+  require every factor in found {
+    not divides(factor.base.value(), rest * power(prime, copies))
+  }
+
+  claim every factor in found {
+    not divides(factor.base.value(), rest)
+      and (copies <= 0 or not divides(factor.base.value(), prime))
+  } by {
+    base = factor.base.value()
+    if divides(base, rest) { divisors.divides_product(base, rest, power(prime, copies)) }
+    if divides(base, prime) {
+      divisors.divides_product(base, prime, rest * power(prime, copies - 1))
+    }
+  }
+}
+
+proof fn both_factors_divide(a: Int, b: Int) {
+  claim (a <= 0 or divides(a, a * b)) and (b <= 0 or divides(b, a * b))
+
+  if a > 0 { divisors.divides_multiple(a, b, a * b) }
+  if b > 0 { divisors.divides_multiple(b, a, a * b) }
+}
+
+proof fn split_has_no_new_divisor(base: Nat, term: Power, parts: [Power]) {
+  require is_split_of(term, parts), not divides(base.value(), term.base.value())
+  claim every part in parts { not divides(base.value(), part.base.value()) } by {
+    if divides(base.value(), part.base.value()) {
+      divisors.divides_in_turn(base.value(), part.base.value(), term.base.value())
+    }
+  }
+}
+
+proof fn roots_are_a_split(term: Power, roots: [Power]) {
+  require roots.size > 0, every root in roots { root == roots[0] }
+  require roots[0].exponent == term.exponent
+  require power(roots[0].base.value(), roots.size) == term.base.value()
+  claim is_split_of(term, roots)
+
+  base = roots[0].base.value()
+  product_of_copies(roots, roots[0])
+  power_of_multiple(1, base, roots.size, term.exponent)
+  product.power_of_one(term.exponent)
+  both_factors_divide(base, power(base, roots.size - 1))
+}
