@@ -60,6 +60,13 @@ pub proof fn divisors_of_prime(divisor: Int, prime: Int) {
   prove if divides(divisor, prime) { quotient(prime, divisor) > 0 }
 }
 
+pub proof fn product_is_not_prime(a: Int, b: Int) {
+  require a > 1, b > 1
+  claim not is_prime(a * b)
+
+  divides_multiple(a, b, a * b)
+}
+
 // The least divisor of n from `start` up.
 spec fn least_divisor(n: Int, start: Int) -> Int {
   require 2 <= start <= n

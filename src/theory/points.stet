@@ -6,6 +6,15 @@ pub spec data Point { x: Int, y: Int }
 // The squared radius of the circle that the point is on.
 pub spec fn Point.norm(self) -> Int { @x * @x + @y * @y }
 
+pub spec fn Point.conjugate(self) -> Point { Point { x: @x, y: -@y } }
+
+// The product of two points, as complex numbers.
+pub spec fn Point.times(self, other: Point) -> Point {
+  claim result.norm() == @norm() * other.norm()
+
+  Point { x: @x * other.x - @y * other.y, y: @x * other.y + @y * other.x }
+}
+
 // Every point of a circle, found by trying all those of a square around it.
 pub spec fn points_on(n: Int) -> List<Point> {
   opaque
@@ -19,7 +28,7 @@ pub spec fn points_on(n: Int) -> List<Point> {
 pub spec fn count_on(n: Int) -> Int { points_on(n).size }
 
 // The points with x from -n to just below `end`, and y from -n to n.
-spec fn square(n: Int, end: Int) -> List<Point> {
+pub spec fn square(n: Int, end: Int) -> List<Point> {
   decreases end + n
   claim every point in result { point.x < end }
   claim result.all_distinct(point => point)
@@ -28,7 +37,7 @@ spec fn square(n: Int, end: Int) -> List<Point> {
   square(n, end - 1) + range_list(-n, n + 1).map(y => Point { x: end - 1, y })
 }
 
-proof fn square_has(n: Int, end: Int, point: Point) {
+pub proof fn square_has(n: Int, end: Int, point: Point) {
   require -n <= point.x < end, -n <= point.y <= n
   decreases end + n
   claim square(n, end).has(point)
