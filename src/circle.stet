@@ -2,8 +2,9 @@
 import big { Nat }
 import ./factoring { Factoring }
 import ./naturals { nat }
-import ./product { Power, product_of }
+import ./product { Power, is_rising, product_of }
 import ./theory/divisors { divides, exponent_in, is_prime }
+import ./theory/jacobi
 import ./theory/obstacles
 import ./theory/points { count_on }
 
@@ -19,6 +20,50 @@ pub spec fn Circle.squared_radius(self) -> Int {
   match self {
     :origin => 0
     :empty(_, terms) | :factored(terms) => product_of(terms)
+  }
+}
+
+// No composite has been taken for a prime. The prime test isn't a proof, so claims suppose this.
+pub spec fn Circle.has_true_primes(self) -> Bool {
+  match self {
+    :origin => true
+    :empty(obstacle, _) => is_prime(obstacle.base.value())
+    :factored(factors) => are_prime(factors)
+  }
+}
+
+pub spec fn are_prime(factors: [Power]) -> Bool {
+  every factor in factors { is_prime(factor.base.value()) }
+}
+
+pub spec fn Circle.predicted_count(self) -> Int {
+  match self {
+    :origin => 1
+    :empty(_, _) => 0
+    :factored(factors) => 4 * choices_in(factors)
+  }
+}
+
+pub spec fn choices_in(factors: [Power]) -> Int {
+  last = factors.last() else return 1
+  choices_in(factors[..factors.size - 1])
+    * if last.base.value() % 4 == 1 { last.exponent + 1 } else { 1 }
+}
+
+// Jacobi's two-square theorem.
+pub proof fn prediction_is_right(factors: [Power]) {
+  require is_rising(factors), are_prime(factors)
+  require every factor in factors { factor.base.value() % 4 != 3 or factor.exponent % 2 == 0 }
+  claim count_on(product_of(factors)) == 4 * choices_in(factors)
+
+  if factors.last() is some(last) {
+    (front, prime) = (factors[..factors.size - 1], last.base.value())
+    prediction_is_right(front)
+    prove every factor in front { not divides(prime, factor.base.value()) }
+    product.prime_divides_a_term(prime, front)
+    jacobi.count_of_prime_power(prime, last.exponent, product_of(front))
+  } else {
+    jacobi.count_on_unit_circle()
   }
 }
 
@@ -58,6 +103,12 @@ pub fn Circle.of(squared_radius: [Power]) -> Circle {
     every factor in factors { factor.base.value() % 4 != 3 or factor.exponent % 2 == 0 }
   }
 
+  // The count that's predicted is the number of whole points that the circle really has.
+  claim if succeeds and result.has_true_primes() {
+    result.predicted_count() == count_on(product_of(squared_radius))
+  }
+
+  proof jacobi.count_on_origin()
   terms = product.without_ones(squared_radius)
   if terms.any(term => term.base.is_zero()) { return :origin }
 
@@ -72,7 +123,14 @@ pub fn Circle.of(squared_radius: [Power]) -> Circle {
       return :empty(obstacle, terms)
     }
 
-    if factoring.is_complete() { return :factored(found) }
+    if factoring.is_complete() {
+      prove if are_prime(found) { count_on(product_of(found)) == 4 * choices_in(found) } by {
+        prediction_is_right(found)
+      }
+
+      return :factored(found)
+    }
+
     factoring.advance()
   }
 }
@@ -83,6 +141,7 @@ fn rules_points_out(factor: Power) -> Bool {
 
 // Predicts the number of points, by Jacobi's two-square theorem.
 pub fn Circle.point_count(self) -> Nat {
+  claim result.value() == @predicted_count()
   claim (result.value() == 0) == (self is :empty(_, _))
   claim result.value() == 1 or result.value() % 4 == 0
 
@@ -91,7 +150,8 @@ pub fn Circle.point_count(self) -> Nat {
     :empty(_, _) => nat(0)
     :factored(factors) => {
       var count = nat(4)
-      for factor in factors {
+      for at, factor in factors {
+        invariant count.value() == 4 * choices_in(factors[..at])
         invariant count.value() > 0 and count.value() % 4 == 0
 
         if kind(factor.base) == :split { count = count.mul(nat(factor.exponent).add(nat(1))) }
