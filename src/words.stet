@@ -1,16 +1,33 @@
 // Arithmetic in place, on numbers of a fixed width. A number is a slice of 64-bit words, with the
 // lowest first, and may have zeros at the top.
-import big { Nat }
+part proofs/words
+
+import big { Nat, limbs_value }
 
 // Beyond this many words, the big library's divide-and-conquer methods beat the loops here.
 const long_width = 100
 
+// What a 1 in this word of a number is worth. A number of this many words is always less.
+pub spec fn weight(at: Int) -> Int { big.place_value(2 * at) }
+
 pub fn zeros(width: Size) -> List<u64> { List.filled(width, u64(0)) }
+
+pub fn of(n: Nat, width: Size) -> List<u64> {
+  claim result.size == width
+  claim if n.value() < weight(width) { limbs_value(result) == n.value() }
+
+  proof big.limb_place_value(width)
+  n.low_limbs(width)
+}
 
 pub inline fn is_less(a: [u64], b: [u64]) -> Bool {
   require a.size == b.size
+  claim result == (limbs_value(a) < limbs_value(b))
 
   for i in reverse 0..a.size {
+    invariant a[i..] == b[i..]
+
+    proof highest_difference_decides(a, b, i)
     if a[i] != b[i] { return a[i] < b[i] }
   }
 
@@ -20,10 +37,18 @@ pub inline fn is_less(a: [u64], b: [u64]) -> Bool {
 // Returns true if the sum wrapped around.
 pub inline fn add(edit total: [u64], amount: [u64]) -> Bool {
   require total.size == amount.size
+  claim limbs_value(total) + Int(result) * weight(total.size)
+    == limbs_value(old total) + limbs_value(amount)
 
   var carry = i128(0)
   for i in 0..total.size {
+    invariant 0 <= carry <= 1
+    invariant limbs_value(total) + carry * weight(i)
+      == limbs_value(old total) + limbs_value(amount[..i])
+
     sum = carry + total[i] + amount[i]
+    proof store_with_carry(total, i, u64.wrap(sum), sum >> 64)
+    proof big.prefix_value_step(amount, i)
     total[i] = u64.wrap(sum)
     carry = sum >> 64
   }
@@ -34,10 +59,18 @@ pub inline fn add(edit total: [u64], amount: [u64]) -> Bool {
 // Returns true if the difference wrapped around.
 pub inline fn subtract(edit total: [u64], amount: [u64]) -> Bool {
   require total.size == amount.size
+  claim limbs_value(total) - Int(result) * weight(total.size)
+    == limbs_value(old total) - limbs_value(amount)
 
   var carry = i128(0)
   for i in 0..total.size {
+    invariant -1 <= carry <= 0
+    invariant limbs_value(total) + carry * weight(i)
+      == limbs_value(old total) - limbs_value(amount[..i])
+
     difference = carry + total[i] - amount[i]
+    proof store_with_carry(total, i, u64.wrap(difference), difference >> 64)
+    proof big.prefix_value_step(amount, i)
     total[i] = u64.wrap(difference)
     carry = difference >> 64
   }
@@ -45,11 +78,22 @@ pub inline fn subtract(edit total: [u64], amount: [u64]) -> Bool {
   carry != 0
 }
 
-pub inline fn is_zero(a: [u64]) -> Bool { a.all(word => word == 0) }
+pub inline fn is_zero(a: [u64]) -> Bool {
+  claim result == (limbs_value(a) == 0) by { only_zeros_are_zero(a) }
+
+  a.all(word => word == 0)
+}
+
+// The total has gone up by this amount, unless that didn't fit.
+pub spec fn has_grown(total: [u64], before: [u64], amount: Int) -> Bool {
+  expected = limbs_value(before) + amount
+  expected >= weight(total.size) or limbs_value(total) == expected
+}
 
 // Adds a times b to the total, which has to be wide enough for the answer.
 pub inline fn add_product(edit total: [u64], a: [u64], b: [u64]) {
   require a.size <= total.size
+  claim has_grown(total, old total, limbs_value(a) * limbs_value(b))
 
   if min(a.size, b.size) > long_width {
     add_long_product(edit total, a, b)
@@ -57,22 +101,51 @@ pub inline fn add_product(edit total: [u64], a: [u64], b: [u64]) {
   }
 
   for i in 0..a.size {
-    var carry = u64(0)
-    for j in 0..min(b.size, total.size - i) {
-      low = i128(a[i] *% b[j]) + total[i + j] + carry
-      total[i + j] = u64.wrap(low)
-      carry = a[i].mul_high(b[j]) + u64(low >> 64)
-    }
+    invariant has_grown(total, old total, limbs_value(a[..i]) * limbs_value(b))
 
-    for k in i + b.size..total.size {
-      total[k] = total[k] +% carry
-      carry = u64(total[k] < carry)
-    }
+    add_row(edit total, i, a[i], b)
+    proof rows_add_up(a, i, limbs_value(b))
   }
 }
 
+// Adds a word times b to the total, from its word number `start` up.
+inline fn add_row(edit total: [u64], start: Size, word: u64, b: [u64]) {
+  require start < total.size
+  claim has_grown(total, old total, weight(start) * word * limbs_value(b))
+
+  var carry = u64(0)
+  size = min(b.size, total.size - start)
+  for j in 0..size {
+    invariant limbs_value(total) + carry * weight(start + j)
+      == limbs_value(old total) + weight(start) * word * limbs_value(b[..j])
+
+    low = i128(word *% b[j]) + total[start + j] + carry
+    high = word.mul_high(b[j]) + u64(low >> 64)
+    prove u64.wrap(low) + (high << 64) == word * b[j] + total[start + j] + carry by {
+      big.word_product_splits(word, b[j])
+    }
+
+    proof store_in_row(total, start, word, b, j, carry, u64.wrap(low), high)
+    total[start + j] = u64.wrap(low)
+    carry = high
+  }
+
+  for k in start + size..total.size {
+    invariant limbs_value(total) + carry * weight(k)
+      == limbs_value(old total) + weight(start) * word * limbs_value(b[..size])
+
+    proof store_with_carry(total, k, total[k] +% carry, Int(total[k] +% carry < carry))
+    total[k] = total[k] +% carry
+    carry = u64(total[k] < carry)
+  }
+
+  proof nothing_is_cut_off(total, old total, start, word, b, carry)
+}
+
 fn add_long_product(edit total: [u64], a: [u64], b: [u64]) {
-  _ = add(edit total, Nat.from_limbs(a).mul(Nat.from_limbs(b)).low_limbs(total.size))
+  claim has_grown(total, old total, limbs_value(a) * limbs_value(b))
+
+  _ = add(edit total, of(Nat.from_limbs(a).mul(Nat.from_limbs(b)), total.size))
 }
 
 // Returns the 64 bits that start at bit number `first`.
