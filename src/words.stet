@@ -154,11 +154,13 @@ pub inline fn bits_from(a: [u64], first: Size) -> u64 {
   if shift == 0 { a[at] } else { (a[at] >> shift) | (a[at + 1] <<% (64 - shift)) }
 }
 
-// Decimal digits are worked out in groups of 18.
+// Decimal digits are worked out in groups.
+const group_digits = 18
 const group_base = 1_000_000_000_000_000_000
 
 // Holds scratch space, so that writing a number doesn't allocate.
 pub type DecimalWriter { quotient: List<u64>, groups: List<Int> }
+  claim @groups.is_empty()
 
 pub fn DecimalWriter.new(width: Size) -> DecimalWriter {
   DecimalWriter { quotient: zeros(width), groups: [] }
@@ -166,6 +168,7 @@ pub fn DecimalWriter.new(width: Size) -> DecimalWriter {
 
 pub inline fn DecimalWriter.write(edit self, number: [u64], edit text: List<u8>) {
   require 0 < number.size == @quotient.size
+  claim text == old text + decimal(limbs_value(number))
 
   if number.size > long_width {
     text.extend(Nat.from_limbs(number).decimal())
@@ -175,22 +178,68 @@ pub inline fn DecimalWriter.write(edit self, number: [u64], edit text: List<u8>)
   @quotient.copy_from(number)
   var size = number.size
   loop {
-    while size > 1 and @quotient[size - 1] == 0 { size -= 1 }
-    if size == 1 and @quotient[0] < group_base { break }
-    var remainder = u64(0)
-    for i in reverse 0..size {
-      (@quotient[i], remainder) = remainder.div_wide(@quotient[i], group_base)
-    }
+    invariant 0 < size <= @quotient.size and are_groups(@groups)
+    invariant decimal(limbs_value(@quotient[..size])) + digits_of(@groups)
+      == decimal(limbs_value(number))
 
-    @groups.push(Int(remainder))
+    size = used_size(@quotient[..size])
+    if size == 1 and @quotient[0] < group_base { break }
+    proof big.prefix_value_step(@quotient, size - 1)
+    group = take_group(edit @quotient[..size])
+    proof digits_end_with_group(limbs_value(@quotient[..size]), group)
+    @groups.push(group)
   }
 
   text.extend_number(Int(@quotient[0]), 10)
   while @groups.pop() is some(group) {
-    // A leading 1 keeps the group's zeros. It lands on the digit before, which is then put back.
-    last_digit = text.pop() else panic("the first group was written")
-    at = text.size
-    text.extend_number(group_base + group, 10)
-    text[at] = last_digit
+    invariant are_groups(@groups)
+      and text + digits_of(@groups) == old text + decimal(limbs_value(number))
+
+    write_group(group, edit text)
   }
+}
+
+// The number of words without the zeros at the top. Zero itself takes one.
+inline fn used_size(number: [u64]) -> Size {
+  require number.size > 0
+  claim 0 < result <= number.size and (result == 1 or number[result - 1] != 0)
+  claim limbs_value(number[..result]) == limbs_value(number)
+
+  var size = number.size
+  while size > 1 and number[size - 1] == 0 {
+    invariant 0 < size <= number.size and limbs_value(number[..size]) == limbs_value(number)
+
+    size -= 1
+    proof big.prefix_value_step(number, size)
+  }
+
+  size
+}
+
+// Removes a number's lowest group of digits, and returns it.
+inline fn take_group(edit number: [u64]) -> Int {
+  claim 0 <= result < group_base
+  claim limbs_value(number) * group_base + result == limbs_value(old number)
+
+  var remainder = u64(0)
+  for i in reverse 0..number.size {
+    invariant remainder < group_base and number[..i] == (old number)[..i]
+    invariant limbs_value(number[i..]) * group_base + remainder == limbs_value((old number)[i..])
+
+    (number[i], remainder) = remainder.div_wide(number[i], group_base)
+  }
+
+  Int(remainder)
+}
+
+inline fn write_group(group: Int, edit text: List<u8>) {
+  proved require 0 <= group < group_base
+  claim text == old text + last_digits(group, group_digits)
+
+  // A leading 1 keeps the group's zeros. It lands on the digit before, which is then put back.
+  proof digits_end_with_group(1, group)
+  last_digit = text.pop() else panic("the first group was written")
+  at = text.size
+  text.extend_number(group_base + group, 10)
+  text[at] = last_digit
 }

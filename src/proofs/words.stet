@@ -79,3 +79,39 @@ proof fn nothing_is_cut_off(
       == limbs_value(total) + above * weight(total.size)
   }
 }
+
+// The last `count` digits of n, with any zeros that lead them.
+spec fn last_digits(n: Int, count: Int) -> List<u8> {
+  opaque
+
+  decreases count
+
+  if count <= 0 { [] } else { last_digits(n / 10, count - 1) + [u8(48 + n.floor_mod(10))] }
+}
+
+spec fn are_groups(groups: [Int]) -> Bool {
+  every group in groups { 0 <= group < group_base }
+}
+
+// The digits of some groups, of which the last is the highest.
+spec fn digits_of(groups: [Int]) -> List<u8> {
+  highest = groups.last() else return []
+  last_digits(highest, group_digits) + digits_of(groups[..groups.size - 1])
+}
+
+proof fn digits_join(high: Int, low: Int, count: Int) {
+  require high > 0, count >= 0, 0 <= low < big.power(10, count)
+  decreases count
+  claim decimal(high * big.power(10, count) + low) == decimal(high) + last_digits(low, count)
+
+  if count > 0 { digits_join(high, low / 10, count - 1) }
+}
+
+proof fn digits_end_with_group(high: Int, group: Int) {
+  require high > 0, 0 <= group < group_base
+  claim decimal(high * group_base + group) == decimal(high) + last_digits(group, group_digits)
+
+  prove big.power(10, group_digits) == group_base
+
+  digits_join(high, group, group_digits)
+}
