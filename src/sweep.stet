@@ -3,9 +3,10 @@
 // Multiplying the columns by one row turns them all by the same angle, so each row gives a stream
 // of points that's already in order. A tournament tree merges those streams. In this quadrant y
 // rises with the angle, so the order is exact, and no angle is ever worked out.
-import big { Nat }
+import big { Nat, limbs_value }
 import ./gaussian { Gaussian }
 import ./tables { Tables }
+import ./theory/points { Point }
 import ./words
 
 // Points of the first quadrant, side by side. Each is `width` words of x, and as many of y.
@@ -34,9 +35,35 @@ inline fn Packed.point(self, at: Size) -> edit [u64] {
   @limbs[2 * at * @width..2 * (at + 1) * @width]
 }
 
-pub inline fn Packed.x(self, at: Size) -> [u64] { @point(at)[..@width] }
+pub inline fn Packed.x(self, at: Size) -> [u64] {
+  claim result.size == @width and limbs_value(result) == @value_at(at).x
 
-pub inline fn Packed.y(self, at: Size) -> [u64] { @point(at)[@width..] }
+  @point(at)[..@width]
+}
+
+pub inline fn Packed.y(self, at: Size) -> [u64] {
+  claim result.size == @width and limbs_value(result) == @value_at(at).y
+
+  @point(at)[@width..]
+}
+
+// The point that some of the words stand for.
+pub spec fn Packed.value_at(self, at: Int) -> Point {
+  opaque
+
+  (start, end) = (2 * at * @width, 2 * (at + 1) * @width)
+  if not (0 <= start <= end <= @limbs.size) { return Point { x: 0, y: 0 } }
+  point = @limbs[start..end]
+  Point { x: limbs_value(point[..@width]), y: limbs_value(point[@width..]) }
+}
+
+pub spec fn Packed.values(self) -> List<Point> {
+  opaque
+
+  claim result.size == @count and every at, point in result { point == @value_at(at) }
+
+  range_list(0, @count).map(at => @value_at(at))
+}
 
 // A row's place in its stream, which goes once around the columns.
 type Cursor { column: Size, remaining: Size }

@@ -10,6 +10,13 @@ const long_width = 100
 // What a 1 in this word of a number is worth. A number of this many words is always less.
 pub spec fn weight(at: Int) -> Int { big.place_value(2 * at) }
 
+pub proof fn equal_values_have_equal_words(a: [u64], b: [u64]) {
+  require a.size == b.size
+  claim (limbs_value(a) == limbs_value(b)) == (a == b)
+
+  if not a.is_empty() { equal_values_have_equal_words(a[1..], b[1..]) }
+}
+
 pub fn zeros(width: Size) -> List<u64> { List.filled(width, u64(0)) }
 
 pub fn of(n: Nat, width: Size) -> List<u64> {
