@@ -1,14 +1,15 @@
-// Writes a circle's points, one to a line, counterclockwise from the positive x axis.
+// Prints a circle's points, one to a line, counterclockwise from the positive x axis.
 part proofs/listing
 
+import io
 import parallel
 import ./audit { Audit }
 import ./circle { Circle }
-import ./product { Power }
+import ./product { Power, product_of }
 import ./sweep { Packed, Sweep }
 import ./tables { Tables }
-import ./theory/angles { turn, turn_all }
-import ./theory/points { Point }
+import ./theory/angles { go_around, quadrant_of, turn, turn_all }
+import ./theory/points { Point, count_on, full_list_has_all, points_on }
 import ./words { DecimalWriter }
 
 pub type Refusal = no_points(Power) | too_large
@@ -33,40 +34,89 @@ spec fn line_of(point: Point) -> List<u8> {
 
 pub spec fn lines_of(points: [Point]) -> List<u8> { points.flat_map(point => line_of(point)) }
 
-pub fn write_points<E>(circle: Circle, write: fn([u8]) fails E) {
+pub spec data Listing { points: List<Point> }
+
+// The text is a line for each of `count` different points of the circle n, in order of angle. If
+// that's the true count, no point is missing.
+pub spec fn is_listing(text: [u8]?, n: Int, count: Int) -> Bool {
+  opaque
+
+  any listing: Listing {
+    text == lines_of(listing.points)
+      and go_around(listing.points, n)
+      and listing.points.all_distinct(point => point)
+      and listing.points.size == count
+      and if count == count_on(n) {
+        every point in points_on(n) { listing.points.has(point) }
+      }
+  }
+}
+
+pub fn print_points(circle: Circle) {
+  claim if succeeds {
+    is_listing(io.printed(), circle.squared_radius(), circle.predicted_count())
+  }
+
+  claim if circle is :empty(obstacle, _) {
+    fails Refusal.no_points(named) and named == obstacle
+  } else {
+    never fails Refusal.no_points(_)
+  }
+
   match circle {
-    :origin => write("0 0\n")
+    :origin => {
+      io.write_stdout("0 0\n")
+      proof points_make_listing(Listing { points: [Point { x: 0, y: 0 }] }, 0)
+    }
     :empty(obstacle, _) => fail Refusal.no_points(obstacle)
     :factored(factors) => {
       count = circle.point_count().to_integer().to_int() else fail Refusal.too_large
       if max(count, product.rough_bit_length(factors)) > Size.max_items() { fail Refusal.too_large }
-      write_quadrants(factors, count / 4, write)
+      print_quadrants(factors, count / 4)
     }
   }
 }
 
 // The first quadrant is swept four times, since it may be too large to keep.
-fn write_quadrants<E>(factors: [Power], points_in_each: Int, write: fn([u8]) fails E) {
+fn print_quadrants(factors: [Power], points_in_each: Int) {
+  claim if succeeds {
+    is_listing(io.printed(), product_of(factors), 4 * points_in_each)
+  }
+
   squared_radius = product.multiply_out(factors)
   var sweep = Sweep(Tables(factors), squared_radius)
   batch_size = batch_words.ceil_div(sweep.width())
-  for quadrant in Quadrant.all {
+  spec var listed = List<Point>()
+  for turns, quadrant in Quadrant.all {
+    invariant io.printed() == lines_of(listed) and listed.size == turns * points_in_each
+    invariant go_around(listed, product_of(factors))
+    invariant every point in listed { quadrant_of(point) < turns }
+
     var audit = Audit(squared_radius, sweep.width())
     sweep.restart()
     var points = sweep.next_points(batch_size)
     while points.count > 0 {
+      invariant io.printed() == lines_of(listed) + lines_of(turn_all(audit.accepted, turns))
+      invariant audit.circle() == product_of(factors)
+
+      proof lines_join(audit.accepted, points.values(), turns)
+
       // One core sweeps the next batch, while the others check and format this one.
       (text, next) = parallel.both_complete(
         () => checked_text(points, quadrant, edit audit),
         () => sweep.next_points(batch_size),
       )
 
-      write(text)
+      io.write_stdout(text)
       points = next
     }
 
     if audit.count != points_in_each { panic("the points don't match the predicted count") }
+    proof angles.next_quadrant_follows(listed, audit.accepted, turns, product_of(factors))
+    spec listed = listed + turn_all(audit.accepted, turns)
   }
+
+  proof points_make_listing(Listing { points: listed }, product_of(factors))
 }
 
 fn checked_text(points: Packed, quadrant: Quadrant, edit audit: Audit) -> List<u8> {

@@ -1,9 +1,12 @@
+import system { FakeStdout }
 import ./helpers { points_by_search }
 
+with Stdout = FakeStdout.new()
+
 fn listed(squared_radius: Str) -> Text {
-  var text = List<u8>()
-  write_points(Circle.of(product.parse(squared_radius)), bytes => text.extend(bytes))
-  text.into_text() else panic("the list is text")
+  start = Stdout.out.size
+  print_points(Circle.of(product.parse(squared_radius)))
+  Stdout.out[start..].utf8() else panic("the list is text")
 }
 
 fn expect_same_as_search(n: Int) {

@@ -46,7 +46,7 @@ fn print_summary(circle: Circle) { io.write_stdout(summary.describe(circle)) }
 
 fn run(command: Command) {
   match command {
-    :points(terms) => listing.write_points(read_circle(terms), text => io.write_stdout(text))
+    :points(terms) => listing.print_points(read_circle(terms))
     :count(terms) => print_summary(read_circle(terms))
     :smallest(count, search) => print_summary(find_smallest(count, search))
   }

@@ -24,3 +24,12 @@ proof fn lines_join(left: [Point], right: [Point], turns: Int) {
   claim lines_of(turn_all(left + right, turns))
     == lines_of(turn_all(left, turns)) + lines_of(turn_all(right, turns))
 }
+
+proof fn points_make_listing(listing: Listing, n: Int) {
+  require go_around(listing.points, n)
+  claim is_listing(lines_of(listing.points), n, listing.points.size)
+
+  prove listing.points.all_distinct(point => point)
+
+  full_list_has_all(listing.points, n)
+}
