@@ -2,10 +2,12 @@ import cli
 import io
 import system
 import ./circle { Circle }
-import ./listing
-import ./product
+import ./listing { is_listing }
+import ./product { Power, product_of }
 import ./smallest { PointCount }
-import ./summary
+import ./summary { count_line }
+import ./theory/divisors { is_prime }
+import ./theory/points { count_on }
 
 // Finds the whole points on the circle x^2 + y^2 = N. Write N as a number or as a product, such as
 // 325 or '5^2*13'. Several arguments are multiplied together.
@@ -33,7 +35,37 @@ fn refuse(exit: Exit, message: Str) -> u8 {
   io.report(exit.code, "circle: {system.unquoted_line(message)}")
 }
 
-fn read_circle(terms: [Text]) -> Circle { Circle.of(terms.flat_map(term => product.parse(term))) }
+fn read_number(terms: [Text]) -> List<Power> { terms.flat_map(term => product.parse(term)) }
+
+fn list_points(n: [Power]) {
+  // Each line is a different point of n's circle, they're in order of angle, and there are as many
+  // as were predicted. Unless the prime test was fooled, that's all of them.
+  claim if succeeds {
+    any Circle.of(_) returned circle {
+      is_listing(io.printed(), product_of(n), circle.predicted_count())
+        and if circle.has_true_primes() { circle.predicted_count() == count_on(product_of(n)) }
+    }
+  }
+
+  // It only says that there are no points if that's so.
+  claim if fails listing.Refusal.no_points(obstacle) and is_prime(obstacle.base.value()) {
+    count_on(product_of(n)) == 0
+  }
+
+  listing.print_points(Circle.of(n))
+}
+
+fn count_points(n: [Power]) {
+  // Unless the prime test was fooled, the first line has the true count.
+  claim if succeeds {
+    any Circle.of(_) returned circle {
+      io.printed() is some(text)
+        and if circle.has_true_primes() { count_line(count_on(product_of(n))).is_prefix_of(text) }
+    }
+  }
+
+  print_summary(Circle.of(n))
+}
 
 type ImpossibleCount { count: PointCount }
 
@@ -46,8 +78,8 @@ fn print_summary(circle: Circle) { io.write_stdout(summary.describe(circle)) }
 
 fn run(command: Command) {
   match command {
-    :points(terms) => listing.print_points(read_circle(terms))
-    :count(terms) => print_summary(read_circle(terms))
+    :points(terms) => list_points(read_number(terms))
+    :count(terms) => count_points(read_number(terms))
     :smallest(count, search) => print_summary(find_smallest(count, search))
   }
 }
