@@ -17,6 +17,7 @@ pub type Factoring {
   remaining: List<Power>,
 }
   claim is_rising(@found)
+  claim every factor in @found { factor.exponent > 0 and primes.seems_prime(factor.base) }
   // A prime that's been found divides no other term, so its exponent is final.
   claim every factor in @found { divides_none(factor.base, @remaining) }
   claim every factor in @found {
@@ -68,7 +69,7 @@ pub fn Factoring.new(terms: [Power]) -> Factoring {
   claim if succeeds { result.number() == product_of(terms) }
 
   var factoring = Factoring { found: [], remaining: terms }
-  for prime in primes.small_primes {
+  for prime in primes.small_primes.list {
     invariant factoring.number() == product_of(terms)
 
     if factoring.is_complete() { break }
@@ -105,6 +106,7 @@ pub fn Factoring.advance(edit self) {
 // Moves every copy of a prime from `remaining` to `found`.
 fn Factoring.extract(edit self, prime: Nat) {
   require is_less(nat(1), prime)
+  proved require primes.seems_prime(prime)
 
   var exponent = 0, quotients = List<Power>()
   for at, term in @remaining {
@@ -172,7 +174,7 @@ fn split_composite(term: Power) -> List<Power> {
   if rho.find_divisor(n, longest_rho_lap) is some(small) { return split_at(term, small) }
 
   // The curves would take as long over p² as over a product of two such primes.
-  for degree in primes.small_primes {
+  for degree in primes.small_primes.list {
     if degree * primes.small_prime_bits > n.bit_length() { break }
     if split_into_roots(term, degree) is some(roots) { return roots }
   }

@@ -1,30 +1,85 @@
 // Lists small primes, and recognizes large ones.
+part proofs/primes
+
 import big { Nat }
 import ./naturals { modulo, modulo_word, nat, subtract }
+import ./theory/divisors { divides, least_prime_factor }
 
 pub const small_prime_bits = 16
 
-// The primes that have at most `small_prime_bits` bits, in order.
-pub const small_primes: List<Int> = primes_below(1 << small_prime_bits)
+pub const small_primes: PrimeTable = PrimeTable.below(1 << small_prime_bits)
+
+// All the primes below a limit, in order.
+pub type PrimeTable { pub readonly limit: Size, pub readonly list: List<Int> }
+  claim every j, prime in @list {
+    divisors.is_prime(prime) and every i in 0..j { @list[i] < prime }
+  }
+  claim every n in 0..@limit { not divisors.is_prime(n) or @list.has(n) }
+
+fn PrimeTable.below(limit: Size) -> PrimeTable {
+  var list = List<Int>()
+  for n, is_unmarked in sieve(limit) {
+    invariant every j, prime in list {
+      prime < n and divisors.is_prime(prime) and every i in 0..j { list[i] < prime }
+    }
+
+    invariant every smaller in 0..n { not divisors.is_prime(smaller) or list.has(smaller) }
+
+    if is_unmarked { list.push(n) }
+  }
+
+  PrimeTable { limit, list }
+}
 
 // Says for each number below the limit whether it's prime.
 pub fn sieve(limit: Size) -> List<Bool> {
+  claim result.size == limit
+  claim every n in 0..limit { result[n] == divisors.is_prime(n) } by {
+    root_is_far_enough(n, limit.isqrt() + 1)
+  }
+
   var is_unmarked = List.filled_by(limit, n => n >= 2)
-  for n in 2..=limit.isqrt() {
+  for n in 2..limit.isqrt() + 1 {
+    invariant is_unmarked.size == limit and is_sieved(is_unmarked, n)
+
     if not is_unmarked[n] { continue }
-    for multiple in n * n..limit by n { is_unmarked[multiple] = false }
+    var multiple = n * n
+    proof divisors.divides_multiple(n, n, multiple)
+    prove every k in 2..multiple { least_prime_factor(k) != n or divisors.is_prime(k) } by {
+      root_is_far_enough(k, n)
+    }
+
+    while multiple < limit {
+      invariant is_unmarked.size == limit and is_sieved(is_unmarked, n)
+      invariant multiple > n and divides(n, multiple)
+      invariant every k in 2..min(multiple, limit) {
+        least_prime_factor(k) != n or divisors.is_prime(k) or not is_unmarked[k]
+      }
+
+      proof next_multiple(n, multiple)
+      is_unmarked[multiple] = false
+      multiple += n
+    }
   }
 
   is_unmarked
 }
 
-fn primes_below(limit: Size) -> List<Int> {
-  var found = List<Int>()
-  for n, is_unmarked in sieve(limit) {
-    if is_unmarked { found.push(n) }
-  }
+// The sieve is proved, but the test for larger primes isn't.
+pub spec fn seems_prime(n: Nat) -> Bool {
+  opaque
 
-  found
+  divisors.is_prime(n.value()) or (is_prime(n) returns _ and is_prime(n))
+}
+
+// Others have shown this of the Baillie-PSW test, by a search. It isn't proved here, so a claim
+// that needs it has it as a condition.
+pub spec fn test_is_exact_on_words() -> Bool {
+  opaque
+
+  every n: Nat {
+    if n.value() < 1 << 64 and seems_prime(n) { divisors.is_prime(n.value()) }
+  }
 }
 
 // This is the Baillie-PSW test. It's exact below 2^64, and no larger composite is known to pass it.

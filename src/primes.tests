@@ -6,7 +6,7 @@ test "the sieve and the prime test agree with trial division" {
     expect is_prime(nat(n)) == is_unmarked
   }
 
-  expect small_primes.size == 6542
+  expect small_primes.list.size == 6542
 }
 
 // These are the starts of A001262 and A217719 in the OEIS.
@@ -28,6 +28,6 @@ test "large composites that pass the Fermat test are refused" {
 }
 
 test "the Mersenne primes are recognized" {
-  exponents = primes_below(620).filter(bits => is_prime(mersenne(bits)))
+  exponents = PrimeTable.below(620).list.filter(bits => is_prime(mersenne(bits)))
   expect exponents == [2, 3, 5, 7, 13, 17, 19, 31, 61, 89, 107, 127, 521, 607]
 }

@@ -2,7 +2,7 @@ import ./helpers { mersenne }
 import ./primes { small_primes }
 
 test "a product of two small primes is split" (first: u8, second: u8) {
-  (p, q) = (small_primes[1000 + Int(first)], small_primes[2000 + Int(second)])
+  (p, q) = (small_primes.list[1000 + Int(first)], small_primes.list[2000 + Int(second)])
   divisor = find_divisor(nat(p * q), 1 << 16)
   expect divisor == nat(p) or divisor == nat(q)
 }

@@ -12,7 +12,7 @@ import ./product { Power, multiply_out }
 
 pub type PointCount = Int where it >= 0
 
-const split_primes: List<Int> = small_primes.filter(prime => prime % 4 == 1)
+const split_primes: List<Int> = small_primes.list.filter(prime => prime % 4 == 1)
 
 // Returns none if no circle has that many points.
 pub fn with_exactly(count: PointCount) -> Circle? {

@@ -2,7 +2,7 @@ import ./helpers { number }
 import ./naturals { subtract }
 
 test "small primes split just as a search says" {
-  for prime in primes.small_primes[..1000] {
+  for prime in primes.small_primes.list[..1000] {
     var expected: Gaussian? = none
     for y in 1..=(prime / 2).isqrt() {
       x = (prime - y * y).isqrt()

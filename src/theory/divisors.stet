@@ -92,6 +92,13 @@ pub spec fn least_prime_factor(n: Int) -> Int {
   least
 }
 
+pub proof fn least_factor_is_the_smaller(n: Int) {
+  require n >= 2, not is_prime(n)
+  claim least_prime_factor(n) <= quotient(n, least_prime_factor(n))
+
+  divides_multiple(quotient(n, least_prime_factor(n)), least_prime_factor(n), n)
+}
+
 pub spec data Weights { first: Int, second: Int }
 
 // Bezout's identity: some sum of multiples of a and b divides them both.
