@@ -202,3 +202,24 @@ pub proof fn exponent_is_unique(base: Int, exponent: Int, rest: Int) {
     divides_multiple(base, power(base, exponent - 1) * rest, power(base, exponent) * rest)
   }
 }
+
+pub proof fn exponent_of_product(prime: Int, a: Int, b: Int) {
+  require is_prime(prime), a > 0, b > 0
+  claim exponent_in(a * b, prime) == exponent_in(a, prime) + exponent_in(b, prime)
+
+  (in_a, in_b) = (exponent_in(a, prime), exponent_in(b, prime))
+  rest = cofactor(a, prime) * cofactor(b, prime)
+  big.exponents_add(prime, in_a, in_b)
+  prove a * b == power(prime, in_a + in_b) * rest
+  prime_divides_a_factor(prime, cofactor(a, prime), cofactor(b, prime))
+  exponent_is_unique(prime, in_a + in_b, rest)
+}
+
+pub proof fn other_exponent_stays(other: Int, prime: Int, exponent: Int, rest: Int) {
+  require is_prime(other), is_prime(prime), other != prime, rest > 0
+  claim exponent_in(power(prime, exponent) * rest, other) == exponent_in(rest, other)
+
+  divisors_of_prime(other, prime)
+  prime_divides_power(other, prime, exponent)
+  exponent_of_product(other, power(prime, exponent), rest)
+}
