@@ -14,9 +14,10 @@ pub type PrimeTable { pub readonly limit: Size, pub readonly list: List<Int> }
   claim every j, prime in @list {
     divisors.is_prime(prime) and every i in 0..j { @list[i] < prime }
   }
+  claim every prime in @list { prime < @limit }
   claim every n in 0..@limit { not divisors.is_prime(n) or @list.has(n) }
 
-fn PrimeTable.below(limit: Size) -> PrimeTable {
+pub fn PrimeTable.below(limit: Size) -> PrimeTable {
   var list = List<Int>()
   for n, is_unmarked in sieve(limit) {
     invariant every j, prime in list {

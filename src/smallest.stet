@@ -3,38 +3,114 @@
 // Only primes 4k + 1 add points. One with the exponent e offers e + 1 choices, and a quadrant has
 // the product of the choices. So the smallest circle uses the first few of those primes, and gives
 // no prime more choices than the one before it.
-import big { Nat }
-import ./circle { Circle }
+part proofs/exactly
+
+import big { Nat, power }
+import ./circle { Circle, choices_in }
 import ./factoring { Factoring }
 import ./naturals { is_less, nat }
-import ./primes { small_primes }
-import ./product { Power, multiply_out }
+import ./primes { PrimeTable, seems_prime, test_is_exact_on_words }
+import ./product { Power, is_rising, multiply_out, product_of }
+import ./theory/divisors { divides, exponent_in, is_prime, quotient }
+import ./theory/jacobi
+import ./theory/points { count_on }
+import ./theory/trades { choices_on, is_minimal, is_run, starts_from }
 
 pub type PointCount = Int where it >= 0
 
-const split_primes: List<Int> = small_primes.list.filter(prime => prime % 4 == 1)
+// The first primes 4k + 1.
+type SplitPrimes { list: List<Int> }
+  claim is_run(@list)
+
+fn SplitPrimes.of(table: PrimeTable) -> SplitPrimes {
+  SplitPrimes { list: table.list.filter(prime => prime % 4 == 1) }
+}
+
+// A count below 2^63 can't use all of these.
+const split_primes = SplitPrimes.of(PrimeTable.below(Int(5).pow(5)))
 
 // Returns none if no circle has that many points.
 pub fn with_exactly(count: PointCount) -> Circle? {
   claim if succeeds { (result is none) == (count != 1 and count % 4 != 0) }
+  claim if succeeds and result is none {
+    every n: Nat { count_on(n.value()) != count }
+  }
 
-  if count == 0 { return Circle.of([Power { base: nat(3), exponent: 1 }]) }
+  // The circle has the points that were asked for, and no smaller one has.
+  claim if succeeds and result is some(found) {
+    count_on(found.squared_radius()) == count and found.predicted_count() == count
+  }
+
+  claim if succeeds and result is some(found) and test_is_exact_on_words() {
+    every smaller in 0..found.squared_radius() { count_on(smaller) != count }
+  }
+
+  proof counts_of_tiny_circles()
+  if count == 0 {
+    three = Power { base: nat(3), exponent: 1 }
+    return :empty(three, [three])
+  }
+
   if count == 1 { return :origin }
-  if count % 4 != 0 { return none }
+  if count % 4 != 0 {
+    prove every n: Nat { count_on(n.value()) != count } by { points_come_in_fours(n.value()) }
+    return none
+  }
 
   // Each prime at least doubles the count, which limits how many there can be.
   choices = count / 4
-  :factored(cheapest(choices, split_primes[..u64(choices).bit_width() - 1]))
+  factors = cheapest(choices, split_primes.list[..nat(choices).bit_length() - 1])
+  proof circle.prediction_is_right(factors)
+  :factored(factors)
+}
+
+// The factors are some of these primes, in order, and they offer exactly this many choices.
+spec fn offer(factors: [Power], choices: Int, primes: [Int]) -> Bool {
+  is_rising(factors)
+    and choices_in(factors) == choices
+    and every factor in factors { primes.has(factor.base.value()) }
+}
+
+// The circle n offers this many choices, and doesn't use a prime 4k + 1 that's before these.
+spec fn is_rival(n: Int, choices: Int, primes: [Int]) -> Bool {
+  count_on(n) == 4 * choices and starts_from(n, primes.first() else 0)
+}
+
+spec fn are_enough(primes: [Int], choices: Int) -> Bool {
+  is_run(primes) and 0 < choices < power(2, primes.size + 1)
 }
 
 // Returns the smallest product of these primes that offers exactly this many choices.
 fn cheapest(choices: Int, primes: [Int]) -> List<Power> {
+  proved require are_enough(primes, choices)
+  claim if succeeds { offer(result, choices, primes) }
+  claim if succeeds and test_is_exact_on_words() {
+    every smaller in 1..product_of(result) { not is_rival(smaller, choices, primes) }
+  }
+
   if choices == 1 { return [] }
 
   // The first prime takes the largest share, which is at least this.
   least_share = largest_prime_factor(choices)
   var best = starting_with(least_share, choices, primes)
-  for share in composite_shares(primes) {
+  shares = composite_shares(primes)
+  spec ideal = least_rival(choices, primes, product_of(best))
+  spec ideal_share = exponent_in(ideal, primes[0]) + 1
+  prove if test_is_exact_on_words() and ideal < product_of(best) {
+    ideal_share >= least_share and choices % ideal_share == 0 and shares.has(ideal_share)
+  } by {
+    first_share_is_tried(ideal, choices, primes, least_share)
+  }
+
+  for at, share in shares {
+    invariant offer(best, choices, primes)
+    invariant if test_is_exact_on_words() and ideal < product_of(best) {
+      is_rival(ideal, choices, primes)
+        and ideal_share >= least_share
+        and choices % ideal_share == 0
+        and shares[at..].has(ideal_share)
+    }
+
     if share < least_share or choices % share != 0 { continue }
 
     // Composite shares are small, so both products are short enough to be multiplied out.
@@ -46,8 +122,19 @@ fn cheapest(choices: Int, primes: [Int]) -> List<Power> {
 }
 
 fn starting_with(share: Int, choices: Int, primes: [Int]) -> List<Power> {
+  proved require are_enough(primes, choices), share > 1, choices % share == 0
+  claim if succeeds { offer(result, choices, primes) }
+  claim if succeeds and test_is_exact_on_words() {
+    every smaller in 1..product_of(result) {
+      not is_rival(smaller, choices, primes) or exponent_in(smaller, primes[0]) + 1 != share
+    }
+  }
+
+  proof the_rest_are_enough(primes, choices, share)
   var factors = cheapest(choices / share, primes[1..])
-  factors.insert(0, Power { base: nat(primes[0]), exponent: share - 1 })
+  first = Power { base: nat(primes[0]), exponent: share - 1 }
+  proof first_factor_fits(first, factors, choices, primes)
+  factors.insert(0, first)
   factors
 }
 
@@ -55,20 +142,49 @@ fn starting_with(share: Int, choices: Int, primes: [Int]) -> List<Power> {
 // last prime q unused, and p^(b - 1) q^(a - 1) offers as many choices as p^(ab - 1) does. That's
 // smaller unless p^b < q, which leaves only a handful to try.
 fn composite_shares(primes: [Int]) -> List<Int> {
+  proved require primes.size > 0, primes[0] > 1
+  claim every b: Int {
+    b < 2 or power(primes[0], b) >= primes[primes.size - 1] or has_multiples(result, b)
+  }
+
   var shares = List<Int>(), b = 2
   while primes[0].pow(b) < primes[primes.size - 1] {
-    for a in 2..=b { shares.push(a * b) }
+    invariant b >= 2 and every done in 2..b { has_multiples(shares, done) }
+
+    for a in 2..b + 1 {
+      invariant every done in 2..b { has_multiples(shares, done) }
+      invariant every done in 2..a { shares.has(done * b) }
+
+      shares.push(a * b)
+    }
+
     b += 1
+  }
+
+  prove every later: Int {
+    if later >= b { power(primes[0], later) >= primes[0].power(b) }
+  } by {
+    powers_grow(primes[0], b, later)
   }
 
   shares
 }
 
 fn largest_prime_factor(n: Int) -> Int {
+  claim if succeeds { result > 1 and n % result == 0 }
+  claim if succeeds and test_is_exact_on_words() { is_largest_prime_factor(result, n) }
+
   var factoring = Factoring([Power { base: nat(n), exponent: 1 }])
-  while not factoring.is_complete() { factoring.advance() }
+  while not factoring.is_complete() {
+    invariant factoring.number() == n
+
+    factoring.advance()
+  }
+
   factors = factoring.found
-  Int(factors[factors.size - 1].base.to_u64() else panic("a factor is larger than its number"))
+  largest = factors[factors.size - 1].base
+  proof last_factor_is_largest(factors, n)
+  Int(largest.to_u64() else panic("a factor is larger than its number"))
 }
 
 // A count below 2^63 leaves some prime below 5^5 unused. Trading five or more 5s for that prime
@@ -92,7 +208,7 @@ fn extensions(partial: Partial) -> List<Partial> {
   if partial.needed == 1 { return [partial] }
 
   highest_exponent = partial.factors.last()?.exponent else highest_power_of_five
-  prime = nat(split_primes[partial.factors.size])
+  prime = nat(split_primes.list[partial.factors.size])
   List.filled_by(highest_exponent, below => {
     exponent = below + 1
     Partial {

@@ -29,7 +29,7 @@ fn plain_cheapest(choices: Int, largest_share: Int, at: Size) -> Nat? {
   for share in 2..=min(choices, largest_share) {
     if choices % share != 0 { continue }
     rest = plain_cheapest(choices / share, share, at + 1) else continue
-    candidate = nat(split_primes[at]).pow(share - 1).mul(rest)
+    candidate = nat(split_primes.list[at]).pow(share - 1).mul(rest)
     if best is some(known) and is_less(known, candidate) { continue }
     best = candidate
   }
