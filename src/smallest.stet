@@ -3,7 +3,7 @@
 // Only primes 4k + 1 add points. One with the exponent e offers e + 1 choices, and a quadrant has
 // the product of the choices. So the smallest circle uses the first few of those primes, and gives
 // no prime more choices than the one before it.
-part proofs/exactly
+part proofs/at_least, proofs/exactly
 
 import big { Nat, power }
 import ./circle { Circle, choices_in }
@@ -194,36 +194,120 @@ const highest_power_of_five = 8
 // A product of the first few primes, and how many choices the later ones have to offer.
 type Partial { value: Nat, factors: List<Power>, needed: Int }
 
+// Its fields agree, in a search for `wanted` choices that has tried this many primes.
+spec fn Partial.is_sound(self, wanted: Int, round: Int) -> Bool {
+  opaque
+
+  claim if result { @needed > 0 and @value.value() > 0 }
+
+  has_first_primes(@factors)
+    and (@needed == 1 or @factors.size == round)
+    and @value.value() == product_of(@factors)
+    and @needed > 0
+    and (@needed - 1) * choices_in(@factors) < wanted <= @needed * choices_in(@factors)
+}
+
+spec fn Partial.beats(self, other: Partial) -> Bool {
+  @value.value() <= other.value.value() and @needed <= other.needed
+}
+
 // This adds a prime at a time, and keeps only the partial products that might still be best.
 pub fn with_at_least(count: PointCount) -> Circle {
+  // The circle has enough points, and no smaller one has.
+  claim count_on(result.squared_radius()) == result.predicted_count() >= count
+  claim every smaller in 0..result.squared_radius() { count_on(smaller) < count }
+
+  proof counts_of_tiny_circles()
   if count <= 1 { return :origin }
 
-  var partials: List<Partial> = [Partial { value: nat(1), factors: [], needed: count.ceil_div(4) }]
-  while partials[0].needed > 1 { partials = unbeaten(partials.flat_map(extensions)) }
+  wanted = count.ceil_div(4)
+  var partials: List<Partial> = [Partial { value: nat(1), factors: [], needed: wanted }]
+  spec ideal = first_with(wanted)
+  spec var round = 0
+  prove partials[0].is_sound(wanted, 0) and partials[0].leads_to(ideal)
+  while partials[0].needed > 1 {
+    invariant every partial in partials {
+      partial.is_sound(wanted, round) and partials[0].value.value() <= partial.value.value()
+    }
+
+    invariant any partial in partials { partial.leads_to(ideal) }
+
+    var longer = List<Partial>()
+    for at, partial in partials {
+      invariant every next in longer { next.is_sound(wanted, round + 1) }
+      invariant (any next in longer { next.leads_to(ideal) })
+        or any later in partials[at..] { later.leads_to(ideal) }
+
+      more = extensions(partial)
+      proof an_extension_leads_on(partial, more, ideal, wanted, round)
+      longer.append(more)
+    }
+
+    spec round += 1
+    spec all = longer
+    partials = unbeaten(longer)
+    proof a_winner_leads_on(all, partials, ideal, wanted, round)
+  }
+
+  proof partial_has_its_count(partials[0].factors)
   :factored(partials[0].factors)
 }
 
-// Returns each useful way to add the next prime. A finished product stays as it is.
+// The list has the partial product times each power of the next prime, up to the last one's
+// exponent. A finished product stays as it is.
+spec fn are_extensions(list: [Partial], partial: Partial) -> Bool {
+  if partial.needed == 1 { return list == [partial] }
+  list.size == (partial.factors.last()?.exponent else highest_power_of_five)
+    and every at, next in list { next.follows(partial, at + 1) }
+}
+
+// Returns each useful way to add the next prime.
 fn extensions(partial: Partial) -> List<Partial> {
+  claim are_extensions(result, partial)
+
   if partial.needed == 1 { return [partial] }
 
   highest_exponent = partial.factors.last()?.exponent else highest_power_of_five
-  prime = nat(split_primes.list[partial.factors.size])
-  List.filled_by(highest_exponent, below => {
-    exponent = below + 1
-    Partial {
-      value: partial.value.mul(prime.pow(exponent)),
-      factors: partial.factors + [Power { base: prime, exponent }],
-      needed: partial.needed.ceil_div(exponent + 1),
-    }
-  })
+  List.filled_by(highest_exponent, below => partial.times_next_prime(below + 1))
+}
+
+fn Partial.times_next_prime(self, exponent: Size) -> Partial {
+  claim result.follows(self, exponent)
+
+  prime = nat(split_primes.list[@factors.size])
+  Partial {
+    value: @value.mul(prime.pow(exponent)),
+    factors: @factors + [Power { base: prime, exponent }],
+    needed: @needed.ceil_div(exponent + 1),
+  }
 }
 
 // Sorts the products, and drops each that needs at least as many choices as a smaller one does.
 fn unbeaten(take partials: List<Partial>) -> List<Partial> {
+  claim every winner in result {
+    (old partials).has(winner) and result[0].value.value() <= winner.value.value()
+  }
+
+  claim every partial in old partials {
+    any winner in result { winner.beats(partial) }
+  }
+
   partials.sort_with((a, b) => is_less(a.value, b.value))
+  spec sorted = partials
+  prove every j, later in sorted {
+    every i in 0..j { sorted[i].value.value() <= later.value.value() }
+  }
+
   var kept = List<Partial>()
-  for partial in take partials {
+  for at, partial in take partials {
+    invariant every winner in kept {
+      sorted[..at].has(winner) and kept[0].value.value() <= winner.value.value()
+    }
+
+    invariant every seen in sorted[..at] {
+      any winner in kept { winner.beats(seen) }
+    }
+
     if kept.last() is some(smaller) and smaller.needed <= partial.needed { continue }
     kept.push(partial)
   }
