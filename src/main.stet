@@ -1,8 +1,10 @@
+import big { Nat }
 import cli
 import io
 import system
 import ./circle { Circle }
 import ./listing { is_listing }
+import ./primes { test_is_exact_on_words }
 import ./product { Power, product_of }
 import ./smallest { PointCount }
 import ./summary { count_line }
@@ -69,12 +71,35 @@ fn count_points(n: [Power]) {
 
 type ImpossibleCount { count: PointCount }
 
+spec fn Search.is_met_by(self, count: Int, n: Int) -> Bool {
+  if @at_least { count_on(n) >= count } else { count_on(n) == count }
+}
+
 fn find_smallest(count: PointCount, search: Search) -> Circle {
+  // The circle has the points that were asked for, and no smaller one has.
+  claim if succeeds {
+    n = result.squared_radius()
+    search.is_met_by(count, n) and result.predicted_count() == count_on(n)
+  }
+
+  claim if succeeds and (search.at_least or test_is_exact_on_words()) {
+    every smaller in 0..result.squared_radius() { not search.is_met_by(count, smaller) }
+  }
+
+  // It only says that there's no such circle if that's so.
+  claim if fails ImpossibleCount(_) {
+    every n: Nat { not search.is_met_by(count, n.value()) }
+  }
+
   if search.at_least { return smallest.with_at_least(count) }
   smallest.with_exactly(count) else fail ImpossibleCount { count }
 }
 
-fn print_summary(circle: Circle) { io.write_stdout(summary.describe(circle)) }
+fn print_summary(circle: Circle) {
+  claim if succeeds { io.printed() == summary.describe(circle) }
+
+  io.write_stdout(summary.describe(circle))
+}
 
 fn run(command: Command) {
   match command {
@@ -88,6 +113,9 @@ fn run(command: Command) {
 const closed_pipe_code = 141
 
 fn main() -> u8 {
+  // The exit code is only 0 after a whole answer, or after `--help`.
+  claim if result == 0 { run returned _ or cli.report called }
+
   command = cli.read<Command>("circle") catch e { return cli.report(e) }
   run(command) catch e {
     return match e {
