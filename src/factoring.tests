@@ -43,3 +43,8 @@ test "a large prime that's given twice is found once" {
   prime = mersenne(89)
   expect product.show(factors("{prime}^2 * 65537 * {prime}^3")) == "65537 * {prime}^5"
 }
+
+test "a term that's beyond rho is split by the curves, and both parts keep its exponent" {
+  (p, q) = (nat(1_000_000_000_000_037), mersenne(61))
+  expect product.show(factors("{p.mul(q)}^3")) == "{p}^3 * {q}^3"
+}

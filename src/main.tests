@@ -1,5 +1,6 @@
 // These tests run the real main on a simulated machine.
 import server/scenarios { CommandResult, run_command, start_command }
+import ./helpers { points_by_search }
 
 fn with_tool(scene: fn()) { scenarios.run(main, autostart: false, scene) }
 
@@ -19,6 +20,27 @@ test "points lists a circle, or says why it can't" with scenarios {
       == refuses(1, "no points: the prime 7 is 3 mod 4, and its exponent (1) is odd")
     expect run_command("points 65^99999999")
       == refuses(2, "that circle can be counted, but is too large to list")
+  })
+}
+
+data Term { base: Int where 0 <= it <= 30, exponent: Int where 0 <= it <= 2, is_own_argument: Bool }
+
+// The claims start from the product that was read, so this covers the way there.
+test "a command line stands for the product of its terms" (terms: [Term; 3]) with scenarios {
+  var arguments = "1", n = 1
+  for term in terms {
+    arguments.add(if term.is_own_argument { " " } else { "*" })
+    arguments.add(if term.exponent == 1 { "{term.base}" } else { "{term.base}^{term.exponent}" })
+    n *= term.base.pow(term.exponent)
+  }
+
+  lines = points_by_search(n).map(((x, y)) => "{x} {y}\n")
+  with_tool(() => {
+    expect run_command("count {arguments}").stdout
+      .starts_with("points: {lines.size}\nsquared radius: {n}\n")
+    listed = run_command("points {arguments}")
+    expect listed.stdout == lines.join("")
+    expect listed.exit_code == if lines.is_empty() { 1 } else { 0 }
   })
 }
 
