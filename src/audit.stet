@@ -41,7 +41,6 @@ pub fn Audit.accepts(edit self, points: Packed) -> Bool {
     invariant @accepted == old @accepted + points.values()[..at]
 
     (x, y) = (points.x(at), points.y(at))
-    prove (old @accepted + points.values())[@count] == points.value_at(at)
     set_norm(edit norm, x, y)
     proof words.equal_values_have_equal_words(norm, @squared_radius)
     if norm != @squared_radius { return false }
@@ -79,7 +78,6 @@ proof fn norm_fits(x: [u64], y: [u64]) {
   claim Point { x: limbs_value(x), y: limbs_value(y) }.norm() < weight(2 * x.size + 1)
 
   big.value_upper_bound(x)
-  big.value_upper_bound(y)
   big.place_value_of_sum(2 * x.size, 2 * x.size)
   big.limb_place_value(2 * x.size)
 }

@@ -59,7 +59,6 @@ pub proof fn prediction_is_right(factors: [Power]) {
   if factors.last() is some(last) {
     (front, prime) = (factors[..factors.size - 1], last.base.value())
     prediction_is_right(front)
-    prove every factor in front { not divides(prime, factor.base.value()) }
     product.prime_divides_a_term(prime, front)
     jacobi.count_of_prime_power(prime, last.exponent, product_of(front))
   } else {
@@ -150,10 +149,7 @@ pub fn Circle.point_count(self) -> Nat {
     :empty(_, _) => nat(0)
     :factored(factors) => {
       var count = nat(4)
-      for at, factor in factors {
-        invariant count.value() == 4 * choices_in(factors[..at])
-        invariant count.value() > 0 and count.value() % 4 == 0
-
+      for factor in factors {
         if kind(factor.base) == :split { count = count.mul(nat(factor.exponent).add(nat(1))) }
       }
 

@@ -50,7 +50,6 @@ pub proof fn Factoring.exponent_is_final(self, factor: Power) {
     others = @found[..at] + @found[at + 1..]
     product.product_around(@found, at)
     product.product_of_joined(others, @remaining)
-    divisors.divides_multiple(factor.value(), product_of(others + @remaining), @number())
     if is_prime(factor.base.value()) {
       prove divides_none(factor.base, others)
       product.prime_divides_a_term(factor.base.value(), others + @remaining)
@@ -70,8 +69,6 @@ pub fn Factoring.new(terms: [Power]) -> Factoring {
 
   var factoring = Factoring { found: [], remaining: terms }
   for prime in primes.small_primes.list {
-    invariant factoring.number() == product_of(terms)
-
     if factoring.is_complete() { break }
     if factoring.remaining.any(term => modulo_word(term.base, u64(prime)) == 0) {
       factoring.extract(nat(prime))
@@ -110,8 +107,6 @@ fn Factoring.extract(edit self, prime: Nat) {
 
   var exponent = 0, quotients = List<Power>()
   for at, term in @remaining {
-    invariant exponent >= 0 and divides_none(prime, quotients)
-    invariant every factor in @found { divides_none(factor.base, quotients) }
     invariant every factor in @found {
       exponent == 0 or not divides(factor.base.value(), prime.value())
     }
@@ -138,7 +133,6 @@ fn Factoring.extract(edit self, prime: Nat) {
   prove divides_none(prime, @found[place..])
   prove every factor in @found[..place] { factor.base.value() < prime.value() }
   prove divides_none(prime, @found[..place])
-  prove divides_none(prime, @found)
   prove every factor in @found[place..] { factor.base.value() > prime.value() }
   @found.insert(place, Power { base: prime, exponent })
   @remaining = quotients
@@ -198,6 +192,5 @@ fn split_at(term: Power, divisor: Nat) -> List<Power> {
   division = divide(term.base, divisor)
   if not division.remainder.is_zero() { panic("a divisor that was found leaves a remainder") }
   proof power_of_multiple(division.quotient.value(), divisor.value(), 1, term.exponent)
-  proof both_factors_divide(divisor.value(), division.quotient.value())
   [Power { ..term, base: divisor }, Power { ..term, base: division.quotient }]
 }

@@ -149,9 +149,6 @@ fn format_part(points: Packed, part: Int, quadrant: Quadrant) -> List<u8> {
   var text = List<u8>(), digits = DecimalWriter(points.width)
   start = points.count * part / parts_in_batch
   for at in start..points.count * (part + 1) / parts_in_batch {
-    invariant text == text_of(points, start, at, quadrant)
-
-    proof texts_join(points, start, at, at + 1, quadrant)
     format_point(points, at, quadrant, edit digits, edit text)
   }
 

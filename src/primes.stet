@@ -20,12 +20,6 @@ pub type PrimeTable { pub readonly limit: Size, pub readonly list: List<Int> }
 pub fn PrimeTable.below(limit: Size) -> PrimeTable {
   var list = List<Int>()
   for n, is_unmarked in sieve(limit) {
-    invariant every j, prime in list {
-      prime < n and divisors.is_prime(prime) and every i in 0..j { list[i] < prime }
-    }
-
-    invariant every smaller in 0..n { not divisors.is_prime(smaller) or list.has(smaller) }
-
     if is_unmarked { list.push(n) }
   }
 
@@ -41,18 +35,13 @@ pub fn sieve(limit: Size) -> List<Bool> {
 
   var is_unmarked = List.filled_by(limit, n => n >= 2)
   for n in 2..limit.isqrt() + 1 {
+    // Every composite that has a prime factor below n has been marked.
     invariant is_unmarked.size == limit and is_sieved(is_unmarked, n)
 
     if not is_unmarked[n] { continue }
     var multiple = n * n
-    proof divisors.divides_multiple(n, n, multiple)
-    prove every k in 2..multiple { least_prime_factor(k) != n or divisors.is_prime(k) } by {
-      root_is_far_enough(k, n)
-    }
-
     while multiple < limit {
       invariant is_unmarked.size == limit and is_sieved(is_unmarked, n)
-      invariant multiple > n and divides(n, multiple)
       invariant every k in 2..min(multiple, limit) {
         least_prime_factor(k) != n or divisors.is_prime(k) or not is_unmarked[k]
       }

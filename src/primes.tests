@@ -73,8 +73,7 @@ test "composites of many lengths that pass the Fermat test are refused" {
   }
 }
 
-// These are (2^p + 1) / 3, for p in A000978. Unlike Mersenne's, they give the Lucas ladder many
-// steps.
+// These are (2^p + 1) / 3, for p in A000978. They give the Lucas ladder many steps.
 test "the Wagstaff primes are recognized" {
   exponents = PrimeTable.below(400).list[1..].filter(p => {
     is_prime(naturals.divide(nat(2).pow(p).add(nat(1)), nat(3)).quotient)

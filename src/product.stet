@@ -85,9 +85,7 @@ pub fn without_ones(powers: [Power]) -> List<Power> {
   claim every power in result { power.exponent > 0 and power.base.value() != 1 }
 
   var kept = List<Power>()
-  for at, power in powers {
-    invariant product_of(kept) == product_of(powers[..at])
-
+  for power in powers {
     proof power_of_one(power.exponent)
     if power.exponent > 0 and not is_one(power.base) { kept.push(power) }
   }

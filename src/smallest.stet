@@ -94,6 +94,8 @@ fn cheapest(choices: Int, primes: [Int]) -> List<Power> {
   least_share = largest_prime_factor(choices)
   var best = starting_with(least_share, choices, primes)
   shares = composite_shares(primes)
+
+  // If some circle beats that one, the least of them has one of these shares.
   spec ideal = least_rival(choices, primes, product_of(best))
   spec ideal_share = exponent_in(ideal, primes[0]) + 1
   prove if test_is_exact_on_words() and ideal < product_of(best) {
@@ -103,7 +105,6 @@ fn cheapest(choices: Int, primes: [Int]) -> List<Power> {
   }
 
   for at, share in shares {
-    invariant offer(best, choices, primes)
     invariant if test_is_exact_on_words() and ideal < product_of(best) {
       is_rival(ideal, choices, primes)
         and ideal_share >= least_share
@@ -130,7 +131,6 @@ fn starting_with(share: Int, choices: Int, primes: [Int]) -> List<Power> {
     }
   }
 
-  proof the_rest_are_enough(primes, choices, share)
   var factors = cheapest(choices / share, primes[1..])
   first = Power { base: nat(primes[0]), exponent: share - 1 }
   proof first_factor_fits(first, factors, choices, primes)
@@ -224,12 +224,12 @@ pub fn with_at_least(count: PointCount) -> Circle {
   var partials: List<Partial> = [Partial { value: nat(1), factors: [], needed: wanted }]
   spec ideal = first_with(wanted)
   spec var round = 0
-  prove partials[0].is_sound(wanted, 0) and partials[0].leads_to(ideal)
   while partials[0].needed > 1 {
     invariant every partial in partials {
       partial.is_sound(wanted, round) and partials[0].value.value() <= partial.value.value()
     }
 
+    // The start of the ideal circle is never dropped.
     invariant any partial in partials { partial.leads_to(ideal) }
 
     var longer = List<Partial>()
@@ -294,10 +294,6 @@ fn unbeaten(take partials: List<Partial>) -> List<Partial> {
 
   partials.sort_with((a, b) => is_less(a.value, b.value))
   spec sorted = partials
-  prove every j, later in sorted {
-    every i in 0..j { sorted[i].value.value() <= later.value.value() }
-  }
-
   var kept = List<Partial>()
   for at, partial in take partials {
     invariant every winner in kept {

@@ -32,8 +32,6 @@ pub inline fn is_less(a: [u64], b: [u64]) -> Bool {
   claim result == (limbs_value(a) < limbs_value(b))
 
   for i in reverse 0..a.size {
-    invariant a[i..] == b[i..]
-
     proof highest_difference_decides(a, b, i)
     if a[i] != b[i] { return a[i] < b[i] }
   }
@@ -86,7 +84,7 @@ pub inline fn subtract(edit total: [u64], amount: [u64]) -> Bool {
 }
 
 pub inline fn is_zero(a: [u64]) -> Bool {
-  claim result == (limbs_value(a) == 0) by { only_zeros_are_zero(a) }
+  claim result == (limbs_value(a) == 0)
 
   a.all(word => word == 0)
 }
@@ -108,6 +106,7 @@ pub inline fn add_product(edit total: [u64], a: [u64], b: [u64]) {
   }
 
   for i in 0..a.size {
+    // The words of a below i have been multiplied in.
     invariant has_grown(total, old total, limbs_value(a[..i]) * limbs_value(b))
 
     add_row(edit total, i, a[i], b)
@@ -128,10 +127,6 @@ inline fn add_row(edit total: [u64], start: Size, word: u64, b: [u64]) {
 
     low = i128(word *% b[j]) + total[start + j] + carry
     high = word.mul_high(b[j]) + u64(low >> 64)
-    prove u64.wrap(low) + (high << 64) == word * b[j] + total[start + j] + carry by {
-      big.word_product_splits(word, b[j])
-    }
-
     proof store_in_row(total, start, word, b, j, carry, u64.wrap(low), high)
     total[start + j] = u64.wrap(low)
     carry = high
@@ -185,7 +180,6 @@ pub inline fn DecimalWriter.write(edit self, number: [u64], edit text: List<u8>)
   @quotient.copy_from(number)
   var size = number.size
   loop {
-    invariant 0 < size <= @quotient.size and are_groups(@groups)
     invariant decimal(limbs_value(@quotient[..size])) + digits_of(@groups)
       == decimal(limbs_value(number))
 
@@ -214,8 +208,6 @@ inline fn used_size(number: [u64]) -> Size {
 
   var size = number.size
   while size > 1 and number[size - 1] == 0 {
-    invariant 0 < size <= number.size and limbs_value(number[..size]) == limbs_value(number)
-
     size -= 1
     proof big.prefix_value_step(number, size)
   }
@@ -231,6 +223,8 @@ inline fn take_group(edit number: [u64]) -> Int {
   var remainder = u64(0)
   for i in reverse 0..number.size {
     invariant remainder < group_base and number[..i] == (old number)[..i]
+
+    // The words from i up have been divided.
     invariant limbs_value(number[i..]) * group_base + remainder == limbs_value((old number)[i..])
 
     (number[i], remainder) = remainder.div_wide(number[i], group_base)

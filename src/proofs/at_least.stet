@@ -106,6 +106,8 @@ proof fn a_prime_is_unused(n: Int, wanted: Int, unused: Int) {
   claim exponent_in(n, unused) == 0
 
   if exponent_in(n, unused) > 0 {
+    // A minimal circle then uses all the earlier primes too, which are enough by themselves.
+    prove is_minimal(n, 0)
     prove every at in 0..most_primes_needed { exponent_in(n, split_primes.list[at]) > 0 } by {
       trades.exponents_never_rise(n, 0, split_primes.list[at], unused)
     }
@@ -154,7 +156,6 @@ proof fn next_exponent_is_tried(factors: [Power], rest: Int, wanted: Int) {
   if factors.last() is some(last) {
     later_exponent_stays(factors[..factors.size - 1], last.value() * rest, factors.size - 1)
     divisors.exponent_is_unique(last.base.value(), last.exponent, rest)
-    prove exponent_in(n, last.base.value()) == last.exponent
     trades.exponents_never_rise(n, 0, last.base.value(), next)
   } else {
     fives_are_few(n, wanted)
@@ -189,7 +190,6 @@ proof fn extension_is_sound(
   choices = choices_in(partial.factors)
   prove choices > 0 and choices_in(next.factors) == choices * (exponent + 1)
   mul_monotonic((next.needed - 1) * (exponent + 1), partial.needed - 1, choices)
-  mul_monotonic(partial.needed, next.needed * (exponent + 1), choices)
 }
 
 proof fn right_extension_leads_on(partial: Partial, next: Partial, rest: Int) {
@@ -246,7 +246,6 @@ proof fn winner_leads_too(winner: Partial, partial: Partial, n: Int, wanted: Int
 
     counts_multiply(winner.factors, rest)
     prove count_on(winner.value.value() * rest) >= 4 * wanted
-    prove winner.value.value() == partial.value.value()
   }
 }
 

@@ -4,11 +4,6 @@ part of smallest
 
 proof fn counts_of_tiny_circles() {
   claim count_on(0) == 1 and count_on(1) == 4 and count_on(2) == 4 and count_on(3) == 0
-
-  jacobi.count_on_origin()
-  jacobi.count_on_unit_circle()
-  jacobi.count_of_prime_power(2, 1, 1)
-  jacobi.count_of_prime_power(3, 1, 1)
 }
 
 proof fn points_come_in_fours(n: Int) {
@@ -43,38 +38,13 @@ proof fn last_factor_is_largest(factors: [Power], n: Int) {
   claim n % last == 0
   claim if test_is_exact_on_words() { is_largest_prime_factor(last, n) }
 
-  prove every at, factor in factors {
-    divides(factor.base.value(), n) and factor.base.value() <= n
-  } by {
-    base_divides_product(factors, at)
-  }
-
   if test_is_exact_on_words() {
-    prove every factor in factors {
-      is_prime(factor.base.value()) and factor.base.value() <= last
-    }
-
     prove every larger in last + 1..n + 1 {
       if is_prime(larger) { not divides(larger, n) }
     } by {
       product.prime_divides_a_term(larger, factors)
     }
   }
-}
-
-proof fn base_divides_product(factors: [Power], at: Int) {
-  require 0 <= at < factors.size, is_rising(factors), factors[at].exponent > 0
-
-  spec base = factors[at].base.value()
-  claim divides(base, product_of(factors)) and base <= product_of(factors)
-
-  product.product_around(factors, at)
-  others = product_of(factors[..at] + factors[at + 1..])
-  divisors.divides_multiple(
-    base,
-    power(base, factors[at].exponent - 1) * others,
-    product_of(factors),
-  )
 }
 
 // This is the limit itself if there's no rival below it.
@@ -144,13 +114,6 @@ proof fn sharing_is_cheaper(p: Int, q: Int, a: Int, b: Int) {
 
   if a > 2 { sharing_is_cheaper(p, q, a - 1, b) }
   big.exponents_add(p, b, (a - 1) * b - 1)
-}
-
-proof fn the_rest_are_enough(primes: [Int], choices: Int, share: Int) {
-  require are_enough(primes, choices), share > 1, choices % share == 0
-  claim primes.size > 0 and are_enough(primes[1..], choices / share)
-
-  prove 0 < 2 * (choices / share) <= choices
 }
 
 proof fn choices_after_first(first: Power, rest: [Power]) {

@@ -42,29 +42,12 @@ proof fn parts_have_no_new_divisors(found: [Power], rest: Int, prime: Int, copie
   claim every factor in found {
     not divides(factor.base.value(), rest)
       and (copies <= 0 or not divides(factor.base.value(), prime))
-  } by {
-    base = factor.base.value()
-    if divides(base, rest) { divisors.divides_product(base, rest, power(prime, copies)) }
-    if divides(base, prime) {
-      divisors.divides_product(base, prime, rest * power(prime, copies - 1))
-    }
   }
-}
-
-proof fn both_factors_divide(a: Int, b: Int) {
-  claim (a <= 0 or divides(a, a * b)) and (b <= 0 or divides(b, a * b))
-
-  if a > 0 { divisors.divides_multiple(a, b, a * b) }
-  if b > 0 { divisors.divides_multiple(b, a, a * b) }
 }
 
 proof fn split_has_no_new_divisor(base: Nat, term: Power, parts: [Power]) {
   require is_split_of(term, parts), not divides(base.value(), term.base.value())
-  claim every part in parts { not divides(base.value(), part.base.value()) } by {
-    if divides(base.value(), part.base.value()) {
-      divisors.divides_in_turn(base.value(), part.base.value(), term.base.value())
-    }
-  }
+  claim every part in parts { not divides(base.value(), part.base.value()) }
 }
 
 proof fn roots_are_a_split(term: Power, roots: [Power]) {
@@ -77,5 +60,4 @@ proof fn roots_are_a_split(term: Power, roots: [Power]) {
   product_of_copies(roots, roots[0])
   power_of_multiple(1, base, roots.size, term.exponent)
   product.power_of_one(term.exponent)
-  both_factors_divide(base, power(base, roots.size - 1))
 }

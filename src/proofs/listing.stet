@@ -17,7 +17,6 @@ proof fn texts_join(points: Packed, start: Int, middle: Int, end: Int, quadrant:
 
   (left, right) = (points.values()[start..middle], points.values()[middle..end])
   prove points.values()[start..end] == left + right
-  lines_join(left, right, Int(quadrant))
 }
 
 proof fn lines_join(left: [Point], right: [Point], turns: Int) {
@@ -28,8 +27,6 @@ proof fn lines_join(left: [Point], right: [Point], turns: Int) {
 proof fn points_make_listing(listing: Listing, n: Int) {
   require go_around(listing.points, n)
   claim is_listing(lines_of(listing.points), n, listing.points.size)
-
-  prove listing.points.all_distinct(point => point)
 
   full_list_has_all(listing.points, n)
 }

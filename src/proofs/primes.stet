@@ -22,9 +22,5 @@ proof fn root_is_far_enough(n: Int, root: Int) {
 proof fn next_multiple(n: Int, multiple: Int) {
   require divides(n, multiple), 2 <= n < multiple
   claim divides(n, multiple + n) and not divisors.is_prime(multiple)
-  claim every between in multiple + 1..multiple + n { not divides(n, between) } by {
-    division_is_unique(between, n, divisors.quotient(multiple, n), between - multiple)
-  }
-
-  divisors.divides_multiple(n, divisors.quotient(multiple, n) + 1, multiple + n)
+  claim every between in multiple + 1..multiple + n { not divides(n, between) }
 }

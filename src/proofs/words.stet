@@ -1,12 +1,6 @@
 // Lemmas for the claims in words.stet.
 part of words
 
-proof fn only_zeros_are_zero(a: [u64]) {
-  claim (limbs_value(a) == 0) == every word in a { word == 0 }
-
-  if not a.is_empty() { only_zeros_are_zero(a[1..]) }
-}
-
 proof fn highest_difference_decides(a: [u64], b: [u64], at: Int) {
   require 0 <= at < a.size == b.size, a[at + 1..] == b[at + 1..]
   claim if a[at] != b[at] { (limbs_value(a) < limbs_value(b)) == (a[at] < b[at]) }
@@ -20,7 +14,6 @@ proof fn store_with_carry(total: [u64], at: Int, word: u64, carry: Int) {
   claim limbs_value(total.with_item_at(at, word)) + carry * weight(at + 1)
     == limbs_value(total) + (word + carry * (1 << 64) - total[at]) * weight(at)
 
-  big.value_after_store(total, at, word)
   big.limb_place_value(at)
 }
 
@@ -50,8 +43,6 @@ proof fn rows_add_up(a: [u64], at: Int, b: Int) {
   require 0 <= at < a.size, b >= 0
   claim limbs_value(a[..at + 1]) * b == limbs_value(a[..at]) * b + weight(at) * a[at] * b
   claim weight(at) * a[at] * b >= 0
-
-  big.prefix_value_step(a, at)
 }
 
 // The last carry and any words of b that were skipped lie above the total. So if the answer fits,
@@ -110,8 +101,6 @@ proof fn digits_join(high: Int, low: Int, count: Int) {
 proof fn digits_end_with_group(high: Int, group: Int) {
   require high > 0, 0 <= group < group_base
   claim decimal(high * group_base + group) == decimal(high) + last_digits(group, group_digits)
-
-  prove big.power(10, group_digits) == group_base
 
   digits_join(high, group, group_digits)
 }

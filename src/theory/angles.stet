@@ -54,12 +54,6 @@ proof fn higher_has_greater_angle(a: Point, b: Point, turns: Int) {
   claim has_smaller_angle(turn(a, turns), turn(b, turns))
 
   prove a.x > b.x
-  prove a.x * b.y > a.y * b.x
-}
-
-proof fn quadrants_are_in_order(a: Point, b: Point) {
-  require a.norm() > 0, b.norm() > 0, quadrant_of(a) < quadrant_of(b)
-  claim has_smaller_angle(a, b)
 }
 
 pub proof fn next_quadrant_follows(listed: [Point], climbing: [Point], turns: Int, n: Int) {
@@ -76,10 +70,6 @@ pub proof fn next_quadrant_follows(listed: [Point], climbing: [Point], turns: In
   } by {
     prove every i in 0..j { has_smaller_angle(next[i], point) } by {
       higher_has_greater_angle(climbing[i], climbing[j], turns)
-    }
-
-    prove every earlier in listed { has_smaller_angle(earlier, point) } by {
-      quadrants_are_in_order(earlier, point)
     }
   }
 }

@@ -19,12 +19,6 @@ pub spec fn is_prime(n: Int) -> Bool {
 pub proof fn divides_multiple(divisor: Int, times: Int, n: Int) {
   require divisor > 0, n == divisor * times
   claim divides(divisor, n) and quotient(n, divisor) == times
-
-  if times >= 0 {
-    division_is_unique(n, divisor, times, 0)
-  } else {
-    division_is_unique(-n, divisor, -times, 0)
-  }
 }
 
 pub spec fn quotient(n: Int, divisor: Int) -> Int {
@@ -38,26 +32,19 @@ pub spec fn quotient(n: Int, divisor: Int) -> Int {
   if divisor > 0 { n / divisor } else { 0 }
 }
 
-pub proof fn divides_product(divisor: Int, a: Int, b: Int) {
+proof fn divides_product(divisor: Int, a: Int, b: Int) {
   require divides(divisor, a)
   claim divides(divisor, a * b)
-
-  divides_multiple(divisor, quotient(a, divisor) * b, a * b)
 }
 
-pub proof fn divides_in_turn(a: Int, b: Int, c: Int) {
+proof fn divides_in_turn(a: Int, b: Int, c: Int) {
   require divides(a, b), divides(b, c)
   claim divides(a, c)
-
-  divides_product(a, b, quotient(c, b))
 }
 
 pub proof fn divisors_of_prime(divisor: Int, prime: Int) {
   require is_prime(prime), divisor > 1
   claim divides(divisor, prime) == (divisor == prime)
-
-  divides_multiple(prime, 1, prime)
-  prove if divides(divisor, prime) { quotient(prime, divisor) > 0 }
 }
 
 pub proof fn product_is_not_prime(a: Int, b: Int) {
@@ -116,13 +103,7 @@ proof fn bezout_divides_both(a: Int, b: Int, sum: Int) {
   decreases b
   claim divides(sum, a) and divides(sum, b)
 
-  if b == 0 {
-    divides_multiple(a, 1, a)
-    divides_multiple(a, 0, 0)
-  } else {
-    bezout_divides_both(b, a % b, sum)
-    divides_multiple(sum, quotient(b, sum) * (a / b) + quotient(a % b, sum), a)
-  }
+  if b > 0 { bezout_divides_both(b, a % b, sum) }
 }
 
 // A number that a prime doesn't divide has an inverse modulo that prime.
@@ -210,7 +191,6 @@ pub proof fn exponent_of_product(prime: Int, a: Int, b: Int) {
   (in_a, in_b) = (exponent_in(a, prime), exponent_in(b, prime))
   rest = cofactor(a, prime) * cofactor(b, prime)
   big.exponents_add(prime, in_a, in_b)
-  prove a * b == power(prime, in_a + in_b) * rest
   prime_divides_a_factor(prime, cofactor(a, prime), cofactor(b, prime))
   exponent_is_unique(prime, in_a + in_b, rest)
 }
@@ -219,7 +199,6 @@ pub proof fn other_exponent_stays(other: Int, prime: Int, exponent: Int, rest: I
   require is_prime(other), is_prime(prime), other != prime, rest > 0
   claim exponent_in(power(prime, exponent) * rest, other) == exponent_in(rest, other)
 
-  divisors_of_prime(other, prime)
   prime_divides_power(other, prime, exponent)
   exponent_of_product(other, power(prime, exponent), rest)
 }

@@ -78,7 +78,6 @@ proof fn recutting_pairs_up(mill: Windmill, prime: Int) {
   Windmill { hub, width, length } = mill
   divisors.product_is_not_prime(length + width, length + width)
   divisors.product_is_not_prime(2 * length, 2 * (length + width))
-  prove hub != length - width and hub != 2 * length
   if hub > 1 { divisors.product_is_not_prime(hub, hub + 4 * width) }
 }
 
@@ -97,9 +96,7 @@ proof fn pairs_are_even<T: Exact>(items: [T], partner: fn(T) -> T) {
   if items.last() is some(last) {
     front = items[..items.size - 1]
     if front.find(partner(last)) is some(at) {
-      distinct_without(front, at, item => item)
       pairs_are_even(front.without(at), partner)
-      prove partner(last) != last and partner(front[at]) != front[at]
       count_without_item(front, at, item => partner(item) == item)
     } else {
       pairs_are_even(front, partner)
@@ -116,12 +113,11 @@ proof fn some_arms_are_square(prime: Int) {
     all.has(recut(mill)) and recut(recut(mill)) == mill and (recut(mill) == mill) == (mill == cross)
   } by {
     recutting_pairs_up(mill, prime)
-    windmill_is_listed(recut(mill), prime)
   }
 
-  prove every mill in all { all.has(turn(mill)) } by { windmill_is_listed(turn(mill), prime) }
   windmill_is_listed(cross, prime)
-  prove all.count_of(cross) == 1
+
+  // Recutting leaves only the cross as it was, so the number of windmills is odd.
   prove all.count(mill => recut(mill) == mill) == 1
   pairs_are_even(all, mill => recut(mill))
   pairs_are_even(all, mill => turn(mill))

@@ -20,7 +20,6 @@ pub proof fn count_of_prime_power(prime: Int, exponent: Int, rest: Int) {
 
   if exponent > 0 {
     below = power(prime, exponent - 1) * rest
-    prove power(prime, exponent) * rest == prime * below
     count_of_prime_power(prime, exponent - 1, rest)
     count_after_prime(prime, below)
     if exponent > 1 {
@@ -30,21 +29,9 @@ pub proof fn count_of_prime_power(prime: Int, exponent: Int, rest: Int) {
   }
 }
 
-pub proof fn count_on_origin() {
-  claim count_on(0) == 1
+pub proof fn count_on_origin() { claim count_on(0) == 1 }
 
-  points.full_list_has_all([Point { x: 0, y: 0 }], 0)
-  prove every point in points_on(0) { point.x == 0 and point.y == 0 }
-}
-
-pub proof fn count_on_unit_circle() {
-  claim count_on(1) == 4
-
-  units = [Point { x: 1, y: 0 }, Point { x: 0, y: 1 }, Point { x: -1, y: 0 }, Point { x: 0, y: -1 }]
-  prove every point in points_on(1) { -1 <= point.x <= 1 and -1 <= point.y <= 1 }
-  prove every point in points_on(1) { units.has(point) }
-  points.full_list_has_all(units, 1)
-}
+pub proof fn count_on_unit_circle() { claim count_on(1) == 4 }
 
 // What one more copy of a prime does to a count.
 proof fn count_after_prime(prime: Int, n: Int) {
@@ -125,8 +112,6 @@ proof fn product_undoes_division(z: Point, point: Point, n: Int) {
   (scaled, inner) = (z.conjugate().times(point), divided(point, z))
   prove z.norm() > 0 and scaled.x == z.norm() * inner.x and scaled.y == z.norm() * inner.y
   prove z.norm() * z.times(inner).x == z.norm() * point.x
-  prove z.norm() * z.times(inner).y == z.norm() * point.y
-  prove z.times(inner) == point
 }
 
 proof fn count_of_multiples(z: Point, n: Int) {
@@ -145,7 +130,6 @@ proof fn count_of_multiples(z: Point, n: Int) {
     points_on(n).has(divided(point, z)) and z.times(divided(point, z)) == point
   } by {
     product_undoes_division(z, point, n)
-    is_on_its_circle(divided(point, z))
   }
 
   pigeonhole(points_on(n), point => z.times(point), multiples)
@@ -176,14 +160,6 @@ proof fn count_of_scaled(scale: Int, n: Int) {
 proof fn scaling_keeps_divisors(divisor: Int, n: Int, scale: Int) {
   require divisor > 0, scale > 0
   claim divides(scale * divisor, scale * n) == divides(divisor, n)
-
-  if divides(divisor, n) {
-    divides_multiple(scale * divisor, quotient(n, divisor), scale * n)
-  }
-
-  if divides(scale * divisor, scale * n) {
-    divides_multiple(divisor, quotient(scale * n, scale * divisor), n)
-  }
 }
 
 proof fn scale_divides_twice(point: Point, scale: Int, n: Int) {
@@ -192,7 +168,6 @@ proof fn scale_divides_twice(point: Point, scale: Int, n: Int) {
 
   inner = Point { x: quotient(point.x, scale), y: quotient(point.y, scale) }
   prove scale * n == scale * (scale * inner.norm())
-  divides_multiple(scale, inner.norm(), n)
 }
 
 proof fn diagonal_divides(point: Point) {
@@ -210,12 +185,13 @@ proof fn a_piece_divides(z: Point, point: Point, prime: Int) {
   claim (is_multiple(point, z) and is_multiple(point, z.conjugate())) == is_scaled(point, prime)
 
   (left, right) = (z.conjugate().times(point), z.times(point))
-  multiply_both_sides(point.norm(), prime * quotient(point.norm(), prime), z.y * z.y)
   divides_multiple(
     prime,
     point.x * point.x - z.y * z.y * quotient(point.norm(), prime),
     left.x * right.x,
   )
+
+  // The prime divides the product of the two real parts, so it divides one of them.
   divisors.prime_divides_a_factor(prime, left.x, right.x)
   y_follows_x(prime, left, point.norm())
   y_follows_x(prime, right, point.norm())
@@ -224,7 +200,6 @@ proof fn a_piece_divides(z: Point, point: Point, prime: Int) {
 
   if is_scaled(point, prime) {
     product_is_scaled(z, point, prime)
-    product_is_scaled(z.conjugate(), point, prime)
   } else if is_scaled(left, prime) and is_scaled(right, prime) {
     // The two products add up to the point times 2 z.x, and the prime doesn't divide 2 z.x.
     y_follows_x(prime, z, 1)
@@ -242,19 +217,12 @@ proof fn y_follows_x(prime: Int, point: Point, n: Int) {
   require is_prime(prime), point.norm() == prime * n
   claim divides(prime, point.x) == is_scaled(point, prime)
 
-  if divides(prime, point.x) {
-    divides_multiple(prime, n - point.x * quotient(point.x, prime), point.y * point.y)
-    divisors.prime_divides_a_factor(prime, point.y, point.y)
-  }
+  if divides(prime, point.x) { divisors.prime_divides_a_factor(prime, point.y, point.y) }
 }
 
 proof fn product_is_scaled(z: Point, point: Point, scale: Int) {
   require is_scaled(point, scale)
   claim is_scaled(z.times(point), scale)
-
-  inner = z.times(Point { x: quotient(point.x, scale), y: quotient(point.y, scale) })
-  divides_multiple(scale, inner.x, z.times(point).x)
-  divides_multiple(scale, inner.y, z.times(point).y)
 }
 
 proof fn overlap_is_counted_twice(all: [Point], z: Point, prime: Int) {

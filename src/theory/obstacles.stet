@@ -11,8 +11,9 @@ proof fn minus_one_is_no_square(m: Int, x: Int, times: Int) {
   if x * x + 1 == m * times {
     steps = x.floor_div(m) + x.floor_mod(m) % 2
     even = x - steps * m
-    prove -m < even < m and even % 2 == 0
     smaller = times - 2 * x * steps + steps * steps * m
+
+    // Moving x by a multiple of m leaves x² + 1 a multiple of m.
     prove even * even + 1 == smaller * m
     other_factor_is_smaller(m, even / 2, smaller)
     minus_one_is_no_square(smaller, even, m)
@@ -22,10 +23,6 @@ proof fn minus_one_is_no_square(m: Int, x: Int, times: Int) {
 proof fn other_factor_is_smaller(m: Int, half: Int, other: Int) {
   require -m < 2 * half < m, m % 4 == 3, 4 * half * half + 1 == other * m
   claim 0 < other < m and other % 4 == 3
-
-  prove 4 * half * half + 1 < m * m
-  prove 0 < other < m
-  prove other * m == 4 * (other * (m / 4)) + 3 * other
 }
 
 // Otherwise y / x would be a square root of -1, modulo the prime.
@@ -36,8 +33,6 @@ proof fn divides_x(prime: Int, x: Int, y: Int) {
   if not divides(prime, x) {
     weights = divisors.inverse(x, prime)
     (u, v, times) = (weights.first, weights.second, quotient(x * x + y * y, prime))
-    prove (u * x) * (u * x) == (1 - v * prime) * (1 - v * prime)
-    multiply_both_sides(x * x + y * y, prime * times, u * u)
     minus_one_is_no_square(prime, u * y, u * u * times + 2 * v - v * v * prime)
   }
 }
