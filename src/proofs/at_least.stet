@@ -100,20 +100,21 @@ proof fn later_exponent_stays(factors: [Power], rest: Int, at: Int) {
 // A count below 2^63 needs at most 2^61 choices, which this many primes offer.
 const most_primes_needed = 61
 
-proof fn a_prime_is_unused(n: Int, wanted: Int, unused: Int) {
+proof fn a_prime_is_unused(n: Int, wanted: Int, primes: [Int], unused: Int) {
+  require is_run(primes), primes.size > most_primes_needed
   require is_first_with(n, wanted), 0 < wanted <= 1 << most_primes_needed
-  require trades.is_split(unused), unused >= split_primes.list[most_primes_needed]
+  require trades.is_split(unused), unused >= primes[most_primes_needed]
   claim exponent_in(n, unused) == 0
 
   if exponent_in(n, unused) > 0 {
     // A minimal circle then uses all the earlier primes too, which are enough by themselves.
     prove is_minimal(n, 0)
-    prove every at in 0..most_primes_needed { exponent_in(n, split_primes.list[at]) > 0 } by {
-      trades.exponents_never_rise(n, 0, split_primes.list[at], unused)
+    prove every at in 0..most_primes_needed { exponent_in(n, primes[at]) > 0 } by {
+      trades.exponents_never_rise(n, 0, primes[at], unused)
     }
 
     trades.others_stay(n, unused, 0, unused)
-    trades.used_primes_double(trades.without(n, unused), split_primes.list, most_primes_needed)
+    trades.used_primes_double(trades.without(n, unused), primes, most_primes_needed)
     big.power_of_two_is_shift(most_primes_needed)
   }
 }
@@ -124,7 +125,7 @@ proof fn fives_are_few(n: Int, wanted: Int) {
 
   (fives, unused) = (exponent_in(n, 5), split_primes.list[most_primes_needed])
   if fives > highest_power_of_five {
-    a_prime_is_unused(n, wanted, unused)
+    a_prime_is_unused(n, wanted, split_primes.list, unused)
     big.exponents_add(5, fives - 5, 5)
     prove split_primes.list[0] == 5 and unused < power(5, 5)
     rival = trades.traded(n, 5, fives - 5, unused, 1)
@@ -146,7 +147,10 @@ proof fn next_exponent_is_tried(factors: [Power], rest: Int, wanted: Int) {
   n = product_of(factors) * rest
   used = trades.holder_of(rest, divisors.least_prime_factor(choices_on(rest)))
   divisors.exponent_of_product(used, product_of(factors), rest)
-  if used >= split_primes.list[most_primes_needed] { a_prime_is_unused(n, wanted, used) }
+  if used >= split_primes.list[most_primes_needed] {
+    a_prime_is_unused(n, wanted, split_primes.list, used)
+  }
+
   prove split_primes.list[0] == 5 and split_primes.list.has(used)
   prove factors.size < split_primes.list.size and split_primes.list[factors.size] <= used
 
