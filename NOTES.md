@@ -6,6 +6,8 @@
 - Is a radius of 0 a circle? Here it is, with the origin as its one point.
 - Is a circle with no points an error? `points` says why on standard error and exits with 1, as
   grep does when it finds nothing. For `count`, 0 is an ordinary answer.
+- Is a probable prime good enough? A factor above 2^64 is taken as prime if it passes the
+  Baillie-PSW test, and rules 3 and 5 rest on that.
 
 ## Rules that must always hold
 1. Every listed point lies exactly on the circle.

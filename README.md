@@ -64,23 +64,44 @@ These were measured on four cores.
 
 ## What's proved, checked and tested
 
+The claims measure an answer against the whole points that its circle really has, which
+src/theory/points.stet defines without any primes. The rest of that folder proves the number theory
+that they need, including Fermat's and Jacobi's theorems on two squares. src/proofs has the lemmas
+about the code, and src/main.stet has each command's claims.
+
 **Proved**
-- The pieces are multiplied into two tables. Any entry of one times any entry of the other lies on
-  the circle of the factors that were found.
-- A number that's named for ruling points out is 3 mod 4, and the exponent given with it is odd. If
-  none is named, no factor that was found is like that. The predicted count is 0 just when one is
-  named.
+- The factors that are found multiply back to the N that was read.
+- The count that `count` prints is the circle's true number of points.†
+- A prime that's named for ruling points out is 3 mod 4, its exponent is odd, and that power of it
+  divides N. No higher power does,† and the circle really has no points.†
+- The circle from `smallest` has the points that were asked for, and the count that's printed is its
+  true one. No smaller circle would do.‡ If it says that no circle has that many, none has.
+- Factoring, counting and searching aren't proved to finish, or never to panic or refuse. All of the
+  above is about the answers that are given. The exit code is only 0 after a whole answer, or help.
+
+† If the factors, or the one that's named, are really prime. Each came from a proved sieve or passed
+the Baillie-PSW test, which is known to be exact below 2⁶⁴. No larger number is known to fool it,
+but one that did could make the count and the list both wrong.
+
+‡ Without `--at-least`, this supposes that the prime test is exact below 2⁶⁴, since it's used to
+factor the count. That's a published result, and isn't proved here.
 
 **Checked on every run,** which stops with a panic if a check fails
+- Each divisor that's found leaves no remainder, and no factor divides another.
 - Each prime equals the two squares that it's split into.
-- Before a point is printed, it's on the circle and at a greater angle than the one before, so none
-  is repeated. Each quadrant ends with exactly a quarter of the predicted count. These checks use the
-  product of the factors that were found, and come before a point gets its quadrant and its digits.
+- An audit checks each point before it's printed, and the length of each quadrant.
+
+The audit is proved to refuse every wrong batch of points and no right one, and all that follows it
+is proved too: quadrants, signs, digits and lines. So when `points` finishes, every line that it
+printed is a point of N's circle, none is repeated, they're in order of angle, and there are as many
+as were predicted. None is missing.†
 
 **Only tested**
-- Reading N, factoring it, the count's formula and the printed text. Lists are compared with a brute
-  force search, and long ones are checked with Python's integers.
-- That `smallest` gives the right count and that no smaller circle does, against a tally of all
-  circles up to 500,000 and an unpruned search.
-- That the factors are prime. This uses the Baillie-PSW test, which is known to be exact below 2⁶⁴.
-  No larger number is known to fool it, but one that did could make the count and the list both wrong.
+- Reading the command line and N, and choosing the command.
+- The prime test, against trial division, an exact test for 64-bit numbers, and published lists of
+  primes and pseudoprimes.
+- That valid input gets an answer, and so that the checks above pass. The two tables of pieces are
+  proved to multiply onto the circle, but the sweep that merges them isn't proved. Lists are compared
+  with a brute force search, and long ones are checked with Python's integers.
+- How a product is written out, the lines after the count and the squared radius, the messages on
+  standard error, and which exit code each refusal gets.
