@@ -30,6 +30,11 @@ test "a prime is named without factoring the rest" {
   expect Circle.of(terms) == :empty(Power { base: prime, exponent: 1 }, terms)
 }
 
+test "a prime is named although a shorter term is too hard to factor" {
+  (hard, easy) = (mersenne(107).mul(mersenne(127)), mersenne(521).mul(nat(65539)))
+  expect circle("{hard} * {easy}") is :empty(factor, _) and factor.text() == "65539"
+}
+
 test "zeros, ones and huge exponents" {
   expect circle("3*0") == :origin
   expect circle("1^9*3^0*0^0") == :factored([])
