@@ -1,4 +1,5 @@
 import ./helpers { is_prime_by_division, mersenne, points_by_search }
+import ./naturals { subtract }
 
 fn circle(text: Str) -> Circle { Circle.of(product.parse(text)) }
 
@@ -33,6 +34,33 @@ test "a prime is named without factoring the rest" {
 test "a prime is named although a shorter term is too hard to factor" {
   (hard, easy) = (mersenne(107).mul(mersenne(127)), mersenne(521).mul(nat(65539)))
   expect circle("{hard} * {easy}") is :empty(factor, _) and factor.text() == "65539"
+}
+
+// Primes 4k + 3, by the method that it takes to find them.
+table Obstacle | prime: Int {
+  by_division  | 65_519
+  by_short_rho | 65_539
+  by_long_rho  | 1_000_000_007
+  by_curves    | 1_000_000_000_039
+}
+
+type Place = Int where 0 <= it < 3
+
+test "a prime that can be found is named, however N is cut into terms" (
+  obstacle: Obstacle,
+  places: [Place; 3],
+) {
+  // All of their primes are 4k + 1. No method here could split the first, and the second is longer.
+  hard = nat(10).pow(30).add(nat(57)).mul(nat(10).pow(30).add(nat(469)))
+  padding = subtract(nat(1).shl(255), nat(19))
+
+  var terms = List.filled(3, Power { base: nat(1), exponent: 1 })
+  for at, piece in [nat(obstacle.prime), hard, padding] {
+    edit term = terms[places[at]]
+    term.base = term.base.mul(piece)
+  }
+
+  expect Circle.of(terms) is :empty(factor, _) and factor.text() == "{obstacle.prime}"
 }
 
 test "zeros, ones and huge exponents" {
