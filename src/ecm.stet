@@ -30,18 +30,20 @@ type Curve {
   difference: Residue,
 }
 
-// Returns a divisor other than 1 and n, however long that takes. n has to be odd, with at least two
-// different primes and no small ones.
-pub fn find_divisor(n: Nat) -> Nat {
-  var bound = first_bound, first_seed = 6
-  loop {
-    is_prime = primes.sieve(bound * stage_two_reach)
-    attempts =
-      parallel.filled_by(curves_per_round, i => try_curve(n, first_seed + i, bound, is_prime))
-    if attempts.first_where(d => d != nat(1) and d != n) is some(divisor) { return divisor }
-    first_seed += curves_per_round
+// Tries one round of curves, for a divisor other than 1 and n. Each round, from 0 up, has new
+// curves and reaches further. n has to be odd, with at least two different primes and no small
+// ones.
+pub fn find_divisor(n: Nat, round: Int) -> Nat? {
+  var bound = first_bound
+  for _ in 0..round {
     bound = min(bound + first_bound / 2 + bound / 50, last_bound)
   }
+
+  first_seed = 6 + round * curves_per_round
+  is_prime = primes.sieve(bound * stage_two_reach)
+  attempts =
+    parallel.filled_by(curves_per_round, i => try_curve(n, first_seed + i, bound, is_prime))
+  attempts.first_where(d => d != nat(1) and d != n)
 }
 
 // Returns a divisor of n, which is 1 or n if the curve was unlucky.

@@ -19,5 +19,8 @@ test "stage two finishes what stage one leaves" {
 }
 
 test "the 16-digit factor of the eighth Fermat number is found" {
-  expect find_divisor(nat(1).shl(256).add(nat(1))) == nat(1238926361552897)
+  n = nat(1).shl(256).add(nat(1))
+  var round = 0
+  while find_divisor(n, round) is none { round += 1 }
+  expect find_divisor(n, round) == nat(1238926361552897)
 }

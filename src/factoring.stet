@@ -12,14 +12,25 @@ import ./theory/divisors { divides, exponent_in, is_prime }
 // Rho is the quicker method for factors of up to about ten digits.
 const longest_rho_lap = 1 << 16
 
+// A term that's still to be factored, and the number of attempts on it that have failed.
+type Pending { term: Power, attempts: Int = 0 }
+
+// The time that's gone into a term grows about as the square of this, since each attempt takes
+// longer than the last.
+fn Pending.effort(self) -> Int { @attempts * @term.base.bit_length() }
+
+spec fn terms_of(list: [Pending]) -> List<Power> { list.map(pending => pending.term) }
+
 pub type Factoring {
   pub readonly found: List<Power>,  // The primes that have been found so far, in order.
-  remaining: List<Power>,
+  remaining: List<Pending>,
 }
   claim is_rising(@found)
   claim every factor in @found { factor.exponent > 0 and primes.seems_prime(factor.base) }
   // A prime that's been found divides no other term, so its exponent is final.
-  claim every factor in @found { divides_none(factor.base, @remaining) }
+  claim every factor in @found {
+    every pending in @remaining { not divides(factor.base.value(), pending.term.base.value()) }
+  }
   claim every factor in @found {
     every other in @found {
       other.base.value() == factor.base.value()
@@ -32,7 +43,7 @@ pub type Factoring {
   }
 
 // The number that's being factored.
-pub spec fn Factoring.number(self) -> Int { product_of(@found) * product_of(@remaining) }
+pub spec fn Factoring.number(self) -> Int { product_of(@found) * product_of(terms_of(@remaining)) }
 
 spec fn divides_none(base: Nat, terms: [Power]) -> Bool {
   every term in terms { not divides(base.value(), term.base.value()) }
@@ -49,14 +60,14 @@ pub proof fn Factoring.exponent_is_final(self, factor: Power) {
   if @found.find(factor) is some(at) {
     others = @found[..at] + @found[at + 1..]
     product.product_around(@found, at)
-    product.product_of_joined(others, @remaining)
+    product.product_of_joined(others, terms_of(@remaining))
     if is_prime(factor.base.value()) {
       prove divides_none(factor.base, others)
-      product.prime_divides_a_term(factor.base.value(), others + @remaining)
+      product.prime_divides_a_term(factor.base.value(), others + terms_of(@remaining))
       divisors.exponent_is_unique(
         factor.base.value(),
         factor.exponent,
-        product_of(others + @remaining),
+        product_of(others + terms_of(@remaining)),
       )
     }
   }
@@ -67,10 +78,10 @@ pub fn Factoring.new(terms: [Power]) -> Factoring {
   require terms.all(term => term.base.bit_length() > 1 and term.exponent > 0)
   claim if succeeds { result.number() == product_of(terms) }
 
-  var factoring = Factoring { found: [], remaining: terms }
+  var factoring = Factoring { found: [], remaining: terms.map(term => Pending { term }) }
   for prime in primes.small_primes.list {
     if factoring.is_complete() { break }
-    if factoring.remaining.any(term => modulo_word(term.base, u64(prime)) == 0) {
+    if factoring.remaining.any(pending => modulo_word(pending.term.base, u64(prime)) == 0) {
       factoring.extract(nat(prime))
     }
   }
@@ -80,24 +91,38 @@ pub fn Factoring.new(terms: [Power]) -> Factoring {
 
 pub fn Factoring.is_complete(self) -> Bool { @remaining.is_empty() }
 
-// Takes out the terms that are prime. If there are none, it splits the shortest term.
+// Makes one attempt, on the term that's had the least effort. So a term that's too hard can't hold
+// up the others, whose primes may split it or make it needless.
 pub fn Factoring.advance(edit self) {
   require not @is_complete()
 
-  prime_terms = @remaining.filter(term => primes.is_prime(term.base))
-  for term in prime_terms { @extract(term.base) }
-  if prime_terms.is_empty() {
-    shortest = @remaining.find_min_by(term => term.base.bit_length()) else panic("a term remains")
-    proof product_without(@remaining, shortest)
-    composite = @remaining.swap_remove(shortest)
-    parts = split_composite(composite)
-    prove every factor in @found { divides_none(factor.base, parts) } by {
-      split_has_no_new_divisor(factor.base, composite, parts)
-    }
-
-    proof product.product_of_joined(@remaining, parts)
-    @remaining.append(parts)
+  next = @remaining.find_min_by(pending => (pending.effort(), pending.term.base.bit_length()))
+    else panic("a term remains")
+  Pending { term, attempts } = @remaining[next]
+  if attempts == 0 and primes.is_prime(term.base) {
+    @extract(term.base)
+  } else if try_to_split(term, attempts) is some(parts) {
+    @replace(next, parts)
+  } else {
+    @remaining[next].attempts += 1
   }
+}
+
+// Puts a term's parts in its place.
+fn Factoring.replace(edit self, at: Size, parts: [Power]) {
+  proved require at < @remaining.size, is_split_of(@remaining[at].term, parts)
+
+  proof product_without(terms_of(@remaining), at)
+  composite = @remaining.swap_remove(at).term
+  prove terms_of(@remaining) == terms_of(old @remaining).swap_removed(at)
+  prove every factor in @found { divides_none(factor.base, parts) } by {
+    split_has_no_new_divisor(factor.base, composite, parts)
+  }
+
+  proof product.product_of_joined(terms_of(@remaining), parts)
+  spec others = terms_of(@remaining)
+  @remaining.append(parts.map(term => Pending { term }))
+  prove terms_of(@remaining) == others + parts
 }
 
 // Moves every copy of a prime from `remaining` to `found`.
@@ -105,14 +130,22 @@ fn Factoring.extract(edit self, prime: Nat) {
   require is_less(nat(1), prime)
   proved require primes.seems_prime(prime)
 
-  var exponent = 0, quotients = List<Power>()
-  for at, term in @remaining {
+  var exponent = 0, quotients = List<Pending>()
+  for at, pending in @remaining {
     invariant every factor in @found {
       exponent == 0 or not divides(factor.base.value(), prime.value())
     }
 
-    invariant product_of(@remaining[..at]) == power(prime.value(), exponent) * product_of(quotients)
+    invariant every quotient in quotients {
+      not divides(prime.value(), quotient.term.base.value())
+        and every factor in @found { not divides(factor.base.value(), quotient.term.base.value()) }
+    }
 
+    invariant product_of(terms_of(@remaining[..at]))
+      == power(prime.value(), exponent) * product_of(terms_of(quotients))
+
+    term = pending.term
+    proof product_with_last(@remaining[..at + 1])
     var base = copy term.base
     copies = divide_out(edit base, prime)
     proof parts_have_no_new_divisors(@found, base.value(), prime.value(), copies)
@@ -121,7 +154,11 @@ fn Factoring.extract(edit self, prime: Nat) {
     exponent =
       Int.of(i128(copies) * term.exponent + exponent) else fail product.Invalid.huge_exponent
     proof product.power_of_one(term.exponent)
-    if not is_one(base) { quotients.push(Power { ..term, base }) }
+    attempts = if copies == 0 { pending.attempts } else { 0 }  // A quotient may be prime.
+    if not is_one(base) {
+      quotients.push(Pending { term: Power { ..term, base }, attempts })
+      proof product_with_last(quotients)
+    }
   }
 
   if exponent == 0 { return }  // An equal term has been taken out already.
@@ -160,11 +197,17 @@ spec fn is_split_of(term: Power, parts: [Power]) -> Bool {
   }
 }
 
-// Writes a composite that has no small primes as a product of smaller numbers.
-fn split_composite(term: Power) -> List<Power> {
-  claim is_split_of(term, result)
+// Tries to write a composite that has no small primes as a product of smaller numbers. The first
+// attempt on a term is just the prime test.
+fn try_to_split(term: Power, attempts: Int) -> List<Power>? {
+  claim if result is some(parts) { is_split_of(term, parts) }
 
   n = term.base
+  if attempts == 0 { return none }
+  if attempts > 1 {
+    return split_at(term, try ecm.find_divisor(n, round: attempts - 2))
+  }
+
   if rho.find_divisor(n, longest_rho_lap) is some(small) { return split_at(term, small) }
 
   // The curves would take as long over p² as over a product of two such primes.
@@ -173,7 +216,7 @@ fn split_composite(term: Power) -> List<Power> {
     if split_into_roots(term, degree) is some(roots) { return roots }
   }
 
-  split_at(term, ecm.find_divisor(n))
+  none
 }
 
 fn split_into_roots(term: Power, degree: Size) -> List<Power>? {

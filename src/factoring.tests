@@ -35,6 +35,12 @@ test "a prime that's given splits a term that would be too hard" {
   expect product.show(factors("{p.mul(q)} * {p}")) == "{p}^2 * {q}"
 }
 
+test "a prime that's found in a longer term splits a shorter one that would be too hard" {
+  (p, q) = (mersenne(107), mersenne(127))
+  expect product.show(factors("{p.mul(q)} * {q.mul(nat(65537).pow(10))}"))
+    == "65537^10 * {p} * {q}^2"
+}
+
 test "an exponent that overflows is refused" {
   expect factors(each("25^9223372036854775807", "5^9223372036854775807 * 5")) fails :huge_exponent
 }
