@@ -24,6 +24,13 @@ test "terms that share primes are merged" {
   expect product.show(factors("65537 * 65537")) == "65537^2"
 }
 
+test "a long number whose primes are just past trial division is factored" {
+  expected = primes.PrimeTable.below(75_000).list
+    .filter(prime => prime > 65_536)
+    .map(prime => Power { base: nat(prime), exponent: 1 })
+  expect factors("{product.multiply_out(expected)}") == expected
+}
+
 test "a power of a large prime is recognized" {
   prime = mersenne(89)
   degree = each(2, 3, 10)
