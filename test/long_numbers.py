@@ -1,0 +1,43 @@
+#!/usr/bin/env python3
+"""Checks that a number of thousands of digits is factored in seconds, if its primes are easy."""
+import math
+import os
+import random
+import subprocess
+import sys
+
+sys.set_int_max_str_digits(0)
+draw = random.Random(1)
+
+# Each number here takes a second or two, which leaves room for a slow machine.
+TIME_LIMIT = 30
+
+
+def draw_prime(low, high):
+    """Returns a prime 4k + 1, so that the command has to factor the whole number."""
+    while True:
+        n = draw.randrange(low, high) // 4 * 4 + 1
+        if all(n % divisor for divisor in range(3, math.isqrt(n) + 1, 2)):
+            return n
+
+
+def check(exponents):
+    n = math.prod(prime**exponent for prime, exponent in exponents.items())
+    command = [os.environ["PROGRAM"], "count", str(n)]
+    try:
+        output = subprocess.check_output(command, text=True, timeout=TIME_LIMIT)
+    except subprocess.TimeoutExpired:
+        sys.exit(f"{len(exponents)} primes in {len(str(n))} digits took over {TIME_LIMIT} s")
+    factors = [f"{p}^{e}" if e > 1 else str(p) for p, e in sorted(exponents.items())]
+    assert output.splitlines()[2] == "factors: " + " * ".join(factors), factors
+
+
+# From many different primes to many copies of one, all just beyond trial division.
+for prime_count, copies in [(800, 1), (200, 5), (30, 40), (3, 500), (1, 2000)]:
+    exponents = {}
+    for _ in range(prime_count):
+        exponents[draw_prime(1 << 16, 1 << 18)] = draw.randint(copies - copies // 4, copies)
+    check(exponents)
+
+# A power of one prime that's beyond rho.
+check({draw_prime(10**13, 10**14): draw.randint(250, 300)})
