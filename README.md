@@ -58,8 +58,10 @@ These were measured on four cores.
   36 s and 15 MB. Memory grows as the square root of the count, unless most of the points come from
   one prime's power: `5^30000` prints 2.5 GB and needs 630 MB.
 - Factoring takes a time that depends on N's second largest prime: under a second for 20 digits,
-  about ten seconds for 25, and steeply more beyond. It never gives up, so if you know N's primes,
-  give it as a product.
+  about ten seconds for 25, and steeply more beyond. That's for an N of up to about 100 digits, and
+  longer is slower. Multiplied out, 800 five-digit primes took 1 s, and 100 ten-digit ones 14 s.
+  It never gives up, so if you know N's primes, give it as a product. The terms share the time, so a
+  hard one doesn't hide a prime in another that rules points out.
 - `smallest` took under 0.1 s, even on counts near 2⁶³.
 
 ## What's proved, checked and tested

@@ -15,9 +15,9 @@ const longest_rho_lap = 1 << 16
 // A term that's still to be factored, and the number of attempts on it that have failed.
 type Pending { term: Power, attempts: Int = 0 }
 
-// The time that's gone into a term grows about as the square of this, since each attempt takes
-// longer than the last.
-fn Pending.effort(self) -> Int { @attempts * @term.base.bit_length() }
+// A term's time, up to the end of its next attempt, is roughly the square of this: arithmetic slows
+// as the square of the length, and each attempt is longer than the last.
+fn Pending.effort(self) -> Int { (@attempts + 1) * @term.base.bit_length() }
 
 spec fn terms_of(list: [Pending]) -> List<Power> { list.map(pending => pending.term) }
 
@@ -91,18 +91,17 @@ pub fn Factoring.new(terms: [Power]) -> Factoring {
 
 pub fn Factoring.is_complete(self) -> Bool { @remaining.is_empty() }
 
-// Makes one attempt, on the term that's had the least effort. So a term that's too hard can't hold
-// up the others, whose primes may split it or make it needless.
+// Makes one attempt, on the term with the least effort. So a term that's too hard can't hold up the
+// others, whose primes may split it or make it needless.
 pub fn Factoring.advance(edit self) {
   require not @is_complete()
 
-  next = @remaining.find_min_by(pending => (pending.effort(), pending.term.base.bit_length()))
-    else panic("a term remains")
+  next = @remaining.find_min_by(pending => pending.effort()) else panic("a term remains")
   Pending { term, attempts } = @remaining[next]
-  if attempts == 0 and primes.is_prime(term.base) {
-    @extract(term.base)
-  } else if try_to_split(term, attempts) is some(parts) {
+  if try_to_split(term, attempts) is some(parts) {
     @replace(next, parts)
+  } else if attempts == 0 and primes.is_prime(term.base) {
+    @extract(term.base)
   } else {
     @remaining[next].attempts += 1
   }
@@ -161,7 +160,7 @@ fn Factoring.extract(edit self, prime: Nat) {
     }
   }
 
-  if exponent == 0 { return }  // An equal term has been taken out already.
+  if exponent == 0 { panic("a prime that was found divides no term") }
   place = @found.partition_point(factor => is_less(factor.base, prime))
   if @found[place..].any(larger => modulo(larger.base, prime).is_zero()) {
     panic("a composite passed the prime test")
@@ -197,22 +196,26 @@ spec fn is_split_of(term: Power, parts: [Power]) -> Bool {
   }
 }
 
-// Tries to write a composite that has no small primes as a product of smaller numbers. The first
-// attempt on a term is just the prime test.
+// Tries to write a term that has no small primes as a product of smaller numbers. After the first
+// attempt, it's known to be composite.
 fn try_to_split(term: Power, attempts: Int) -> List<Power>? {
   claim if result is some(parts) { is_split_of(term, parts) }
 
   n = term.base
-  if attempts == 0 { return none }
-  if attempts > 1 {
-    return split_at(term, try ecm.find_divisor(n, round: attempts - 2))
+  match attempts {
+    // This costs no more than the prime test that it may save, which is slow on a long number.
+    0 => split_at(term, try rho.find_divisor(n, longest_lap: n.bit_length() / 4))
+    1 => split_perfect_power(term) else split_at(term, try rho.find_divisor(n, longest_rho_lap))
+    else => split_at(term, try ecm.find_divisor(n, round: attempts - 2))
   }
+}
 
-  if rho.find_divisor(n, longest_rho_lap) is some(small) { return split_at(term, small) }
+// The other methods would take as long over p² as over a product of two such primes.
+fn split_perfect_power(term: Power) -> List<Power>? {
+  claim if result is some(parts) { is_split_of(term, parts) }
 
-  // The curves would take as long over p² as over a product of two such primes.
   for degree in primes.small_primes.list {
-    if degree * primes.small_prime_bits > n.bit_length() { break }
+    if degree * primes.small_prime_bits > term.base.bit_length() { break }
     if split_into_roots(term, degree) is some(roots) { return roots }
   }
 

@@ -23,8 +23,8 @@ fn Walk.advance(edit self, edit ring: Ring, steps: Int) -> Nat {
   ring.shared_divisor(product)
 }
 
-// Looks for a divisor of an odd composite, other than 1 and itself. It's likely to succeed if the
-// number has a prime factor below the square of `longest_lap`.
+// Looks for a divisor of an odd number, other than 1 and itself. It's likely to succeed if the
+// number is composite, and has a prime factor below the square of `longest_lap`.
 pub fn find_divisor(n: Nat, longest_lap: Int) -> Nat? {
   var ring = Ring(n), increment = 1
   loop {
@@ -43,9 +43,11 @@ fn first_repeat(edit ring: Ring, increment: Int, longest_lap: Int) -> Nat? {
     steps = min(lap, batch_size)
     for _ in 0..lap / steps {
       var replay = copy walk
-      if walk.advance(edit ring, steps) == nat(1) { continue }
+      revealed = walk.advance(edit ring, steps)
+      if revealed == nat(1) { continue }
+      if revealed != ring.modulus { return revealed }
 
-      // Several primes may have turned up in this batch, so find the first.
+      // All the primes turned up in this batch, so find the first.
       loop {
         divisor = replay.advance(edit ring, 1)
         if divisor != nat(1) { return divisor }
