@@ -30,6 +30,7 @@ expect_text out 'factors: 5^'
 if [ -w /dev/full ]; then
   expect_exit 3 sh -c '"$PROGRAM" points 25 > /dev/full'
   expect_text err 'the output is incomplete'
+  expect_exit 3 sh -c '"$PROGRAM" --help > /dev/full'
 fi
 
 expect_exit 2 "$PROGRAM" count 2.5
