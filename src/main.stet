@@ -116,6 +116,9 @@ fn main() -> u8 {
   // The exit code is only 0 after a whole answer, or after `--help`.
   claim if result == 0 { run returned _ or cli.report called }
 
+  // Everything is printed in the one way that reports lost output, which then gets its own code.
+  claim Console.print never called and Console.line never called
+
   command = cli.read<Command>("circle") catch e { return cli.report(e) }
   run(command) catch e {
     return match e {

@@ -28,9 +28,11 @@ expect_exit 0 "$PROGRAM" smallest 9223372036854775807 --at-least
 expect_text out 'factors: 5^'
 
 if [ -w /dev/full ]; then
-  expect_exit 3 sh -c '"$PROGRAM" points 25 > /dev/full'
-  expect_text err 'the output is incomplete'
-  expect_exit 3 sh -c '"$PROGRAM" --help > /dev/full'
+  for arguments in 'points 25' 'points 0' 'count 25' 'count 3' 'smallest 8' \
+    'smallest 8 --at-least' --help -h help 'points --help' 'count --help' 'smallest --help'; do
+    expect_exit 3 sh -c '"$PROGRAM" $1 > /dev/full' sh "$arguments"
+    expect_text err 'the output is incomplete'
+  done
 fi
 
 expect_exit 2 "$PROGRAM" count 2.5
