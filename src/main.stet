@@ -109,19 +109,33 @@ fn run(command: Command) {
   }
 }
 
+fn print_help(lines: [LogLine]) { io.write_stdout(lines.map(line => "{line}\n").join("")) }
+
+fn run_command_line() {
+  claim if succeeds { run returned _ or print_help returned _ }
+
+  // The library would print help itself, but it couldn't report that the help was lost.
+  command = cli.read<Command>("circle", prints_help: false) catch e {
+    if e.reason != :help { fail e }
+    return print_help(e.help)
+  }
+
+  run(command)
+}
+
 // A shell reports this code for a program that a closed pipe ended, as with `| head`.
 const closed_pipe_code = 141
 
 fn main() -> u8 {
   // The exit code is only 0 after a whole answer, or after `--help`.
-  claim if result == 0 { run returned _ or cli.report called }
+  claim if result == 0 { run_command_line returned _ }
 
   // Everything is printed in the one way that reports lost output, which then gets its own code.
   claim Console.print never called and Console.line never called
 
-  command = cli.read<Command>("circle") catch e { return cli.report(e) }
-  run(command) catch e {
+  run_command_line() catch e {
     return match e {
+      cli.Error(mistake) => refuse(:bad_input, "{mistake} (see --help)")
       listing.Refusal(:no_points(obstacle)) =>
         refuse(:nothing_found, "no points: {summary.explain(obstacle)}")
       listing.Refusal(:too_large) =>

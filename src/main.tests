@@ -92,6 +92,7 @@ test "a wrong command line exits with 2" with scenarios {
     expect run_command("count -5") == refuses(2, product.Invalid.not_a_product.message)
     expect run_command("count 4^9223372036854775807")
       == refuses(2, product.Invalid.huge_exponent.message)
+    expect run_command("smallest -4") == refuses(2, "POINTS must be at least 0 (see --help)")
     for arguments in ["", "count", "325", "smallest -4", "smallest x"] {
       expect run_command(arguments).exit_code == 2
     }
@@ -100,7 +101,7 @@ test "a wrong command line exits with 2" with scenarios {
 
 test "a reader that goes away ends the tool with 141" with scenarios {
   with_tool(() => {
-    process = start_command(each("count 25", "points 25"))
+    process = start_command(each("count 25", "points 25", "--help"))
     process.close_output()
     expect process.wait_for_exit(1m) == 141
   })
