@@ -2,6 +2,7 @@
 import big { Nat }
 import ./factoring { Factoring }
 import ./naturals { nat }
+import ./primes { seems_prime }
 import ./product { Power, is_rising, product_of }
 import ./theory/divisors { divides, exponent_in, is_prime }
 import ./theory/jacobi
@@ -20,6 +21,15 @@ pub spec fn Circle.squared_radius(self) -> Int {
   match self {
     :origin => 0
     :empty(_, terms) | :factored(terms) => product_of(terms)
+  }
+}
+
+// Each number that it calls prime is one, or else it passed the prime test.
+pub spec fn Circle.has_tested_primes(self) -> Bool {
+  match self {
+    :origin => true
+    :empty(obstacle, _) => seems_prime(obstacle.base)
+    :factored(factors) => every factor in factors { seems_prime(factor.base) }
   }
 }
 
@@ -83,6 +93,9 @@ pub fn kind(prime: Nat) -> Kind {
 pub fn Circle.of(squared_radius: [Power]) -> Circle {
   // The factors multiply back to the number that was given.
   claim if succeeds { result.squared_radius() == product_of(squared_radius) }
+
+  // The claims below say little of a composite, so one mustn't get here without fooling the test.
+  claim if succeeds { result.has_tested_primes() }
 
   claim if succeeds and result is :empty(factor, _) {
     factor.base.value() % 4 == 3 and factor.exponent % 2 == 1

@@ -54,6 +54,13 @@ fn list_points(n: [Power]) {
     count_on(product_of(n)) == 0
   }
 
+  // The prime that it names is the one that factoring n turned up.
+  claim if fails listing.Refusal.no_points(obstacle) {
+    any Circle.of(terms) returned circle {
+      terms == n and circle is :empty(found, _) and found == obstacle
+    }
+  }
+
   listing.print_points(Circle.of(n))
 }
 
