@@ -79,7 +79,8 @@ about the code, and src/main.stet has each command's claims.
 - The circle from `smallest` has the points that were asked for, and the count that's printed is its
   true one. No smaller circle would do.‡ If it says that no circle has that many, none has.
 - Factoring, counting and searching aren't proved to finish, or never to panic or refuse. All of the
-  above is about the answers that are given. The exit code is only 0 after a whole answer, or help.
+  above is about the answers that are given. The exit code is only 0 after a whole answer to the
+  command that was read, or help.
 
 † If the factors, or the one that's named, are really prime. Each came from a proved sieve or passed
 the Baillie-PSW test, which is known to be exact below 2⁶⁴. No larger number is known to fool it,
@@ -99,7 +100,7 @@ printed is a point of N's circle, none is repeated, they're in order of angle, a
 as were predicted. None is missing.†
 
 **Only tested**
-- Reading the command line and N, and choosing the command.
+- Reading the command line and N.
 - The prime test, against trial division, an exact test for 64-bit numbers, and published lists of
   primes and pseudoprimes.
 - That valid input gets an answer, and so that the checks above pass. The two tables of pieces are

@@ -73,6 +73,11 @@ fn count_points(n: [Power]) {
     }
   }
 
+  // The rest of the summary follows it.
+  claim if succeeds {
+    any Circle.of(terms) returned circle { terms == n and print_summary(circle) returned _ }
+  }
+
   print_summary(Circle.of(n))
 }
 
@@ -109,6 +114,21 @@ fn print_summary(circle: Circle) {
 }
 
 fn run(command: Command) {
+  // It only succeeds if the command that was asked for did, on the arguments that were given.
+  claim if succeeds {
+    match command {
+      :points(terms) => any read_number(given) returned n {
+        given == terms and list_points(n) returned _
+      }
+      :count(terms) => any read_number(given) returned n {
+        given == terms and count_points(n) returned _
+      }
+      :smallest(count, search) => any find_smallest(wanted, how) returned circle {
+        wanted == count and how == search and print_summary(circle) returned _
+      }
+    }
+  }
+
   match command {
     :points(terms) => list_points(read_number(terms))
     :count(terms) => count_points(read_number(terms))
@@ -139,6 +159,7 @@ fn main() -> u8 {
 
   // Everything is printed in the one way that reports lost output, which then gets its own code.
   claim Console.print never called and Console.line never called
+  claim never uses Stdout except [list_points, print_summary, print_help, cli.read]
 
   run_command_line() catch e {
     return match e {
