@@ -28,8 +28,6 @@ proof fn product_with_last(list: [Pending]) {
   require list.size > 0
   claim product_of(terms_of(list))
     == product_of(terms_of(list[..list.size - 1])) * list[list.size - 1].term.value()
-
-  prove terms_of(list)[..list.size - 1] == terms_of(list[..list.size - 1])
 }
 
 proof fn product_of_copies(terms: [Power], term: Power) {
