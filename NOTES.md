@@ -7,7 +7,14 @@
 - Is a circle with no points an error? `points` says why on standard error and exits with 1, as
   grep does when it finds nothing. For `count`, 0 is an ordinary answer.
 - Is a probable prime good enough? A factor above 2^64 is taken as prime if it passes the
-  Baillie-PSW test, and rules 3 and 5 rest on that.
+  Baillie-PSW test, and rules 3 and 5 rest on that. The alternatives are to mark such factors in the
+  output, or to prove each one prime, which is much slower and needs much more code.
+- Should factoring ever give up? An N with two primes of 40 digits keeps every core busy, silently,
+  until it's interrupted. The alternative is a time limit, and a refusal that shows the hard part.
+- Does `points` have to list a high power of one prime? It holds that power's points in memory, so
+  `5^60000` needs 2.5 GB and `5^1000000` runs out. `smallest` gives such circles for four times a
+  large prime. The alternatives are to refuse above a memory limit, or to spread the power over both
+  tables, in which case the sweep would have to drop repeats.
 
 ## Rules that must always hold
 1. Every listed point lies exactly on the circle.

@@ -48,7 +48,8 @@ length or a product. Several arguments are multiplied, so `325`, `'5^2*13'` and 
       17 = 4^2 + 1^2
 
 The exit code is 1 if there are no points to list or no such circle, 2 if the input is refused, and 3
-if the output couldn't be written.
+if the output couldn't be written. It's 101 if a check fails, and 102 if memory runs out, unless the
+system kills the command first.
 
 ## Time and memory
 
@@ -56,13 +57,14 @@ These were measured on four cores.
 
 - Points are printed as they're found. The 268 million points of a product of 26 primes (15 GB) took
   36 s and 15 MB. Memory grows as the square root of the count, unless most of the points come from
-  one prime's power: `5^30000` prints 2.5 GB and needs 630 MB.
-- Factoring takes a time that depends on N's second largest prime: under a second for 20 digits,
-  about ten seconds for 25, and steeply more beyond. That's for an N of up to about 100 digits, and
+  one prime's power: `5^30000` prints 2.5 GB and needs 630 MB. Twice that exponent needs four times
+  the memory, all of it before the first line.
+- Factoring takes a time that depends on N's second largest prime, and on luck: a few seconds for 20
+  digits, ten or twenty for 25, and steeply more beyond. That's for an N of about 60 digits, and
   longer is slower. Multiplied out, 800 five-digit primes took 1 s, and 100 ten-digit ones 14 s.
-  It never gives up, so if you know N's primes, give it as a product. The terms share the time, so a
+- It never gives up, so if you know N's primes, give it as a product. The terms share the time, so a
   hard one doesn't hide a prime in another that rules points out.
-- `smallest` took under 0.1 s, even on counts near 2⁶³.
+- `smallest` took under 0.2 s, even on counts near 2⁶³.
 
 ## What's proved, checked and tested
 
