@@ -18,6 +18,15 @@ pub fn divide(n: Nat, divisor: Nat) -> big.NatDivision {
   n.div_rem(divisor) else panic("a divisor is zero")
 }
 
+// Returns none if there would be a remainder.
+pub fn exact_quotient(n: Nat, divisor: Nat) -> Nat? {
+  claim (result is none) == (n.value() % divisor.value() != 0)
+  claim if result is some(found) { n.value() == divisor.value() * found.value() }
+
+  division = divide(n, divisor)
+  if division.remainder.is_zero() { division.quotient } else { none }
+}
+
 pub fn modulo(n: Nat, modulus: Nat) -> Nat { divide(n, modulus).remainder }
 
 // Unlike `modulo`, this allocates nothing.

@@ -56,9 +56,10 @@ pub Power is Shown {
   }
 }
 
-pub table Invalid | message: Str {
-  not_a_product   | "a squared radius is a whole number such as 325, or a product such as 5^2*13"
-  huge_exponent   | "an exponent is too large: each prime's has to be below 2^63"
+pub table Invalid  | message: Str {
+  not_a_product    | "a squared radius is a whole number or a product, which may end in one / and a whole number, as in 325, 25/2 or 5^2*13/4"
+  zero_denominator | "a denominator can't be 0"
+  huge_exponent    | "an exponent is too large: each prime's has to be below 2^63"
 }
 
 pub fn parse(text: Str) -> List<Power> { text.split('*').map(term => parse_power(term)) }
@@ -71,7 +72,7 @@ fn parse_power(text: Str) -> Power {
   }
 }
 
-fn parse_number(text: Str) -> Nat {
+pub fn parse_number(text: Str) -> Nat {
   Nat.parse_decimal(text.trim(), max_digits: text.size) else fail Invalid.not_a_product
 }
 
