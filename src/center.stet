@@ -3,7 +3,7 @@ import big { Integer, Nat }
 import ./gaussian { Gaussian }
 import ./naturals { divide, nat }
 
-type Scale = Int where 1 <= it <= 1000
+pub type Scale = Int where 1 <= it <= 1000
 
 // The point (x / scale, y / scale) of a cell, in lowest terms.
 pub data Offset { x: Int, y: Int, scale: Scale }
