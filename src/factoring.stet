@@ -177,7 +177,7 @@ fn Factoring.extract(edit self, prime: Nat) {
 }
 
 // Divides n by the prime for as long as that's exact, and returns how many times it did.
-fn divide_out(edit n: Nat, prime: Nat) -> Int {
+pub fn divide_out(edit n: Nat, prime: Nat) -> Int {
   claim result >= 0 and (old n).value() == n.value() * big.power(prime.value(), result)
   claim n.value() % prime.value() != 0
 

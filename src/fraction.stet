@@ -13,6 +13,10 @@ pub spec fn Fraction.equals(self, other: Fraction) -> Bool {
   @top() * other.bottom() == other.top() * @bottom()
 }
 
+pub fn Fraction.whole(numerator: [Power]) -> Fraction {
+  Fraction { numerator, denominator: nat(1) }
+}
+
 // Multiplies the arguments together.
 pub fn parse(arguments: [Text]) -> Fraction {
   var numerator = List<Power>(), denominator = nat(1)

@@ -2,29 +2,38 @@ import big { Nat }
 import cli
 import io
 import system
+import ./center { Center, origin }
 import ./circle { Circle }
+import ./fraction { Fraction }
 import ./listing { is_listing }
+import ./placed { Placed }
 import ./primes { test_is_exact_on_words }
 import ./product { Power, product_of }
 import ./smallest { PointCount }
 import ./summary { count_line }
 import ./theory/divisors { is_prime }
 import ./theory/points { count_on }
+import ./theory/spokes { count_around }
 
 // Finds the whole points on the circle x^2 + y^2 = N. Write N as a number or as a product, such as
 // 325 or '5^2*13'. Several arguments are multiplied together.
 type Command =
   | points(n: Terms)                      // list the points as "x y", in order of angle
-  | count(n: Terms)                       // count the points, and show how N's primes split
+  | count(n: Terms, Around)               // count the points, and show how N's primes split
   | smallest(points: PointCount, Search)  // find the smallest circle with exactly this many points
 
 type Terms = List<Text> where it.size > 0
+
+data Around {
+  center: Text?,  // the center, such as -5/6,2, if it isn't the origin
+}
 
 data Search {
   at_least: Bool,  // allow more points, if that makes the circle smaller
 }
 
 Command is cli.Cli
+Around is cli.Cli { center as "--center X,Y" }
 
 // The reasons that a run can end without its answer.
 table Exit      | code: u8 {
@@ -38,6 +47,10 @@ fn refuse(exit: Exit, message: Str) -> u8 {
 }
 
 fn read_number(terms: [Text]) -> List<Power> { terms.flat_map(term => product.parse(term)) }
+
+fn read_center(given: Text?) -> Center {
+  if given is some(text) { Center.parse(text) } else { origin }
+}
 
 fn list_points(n: [Power]) {
   // Each line is a different point of n's circle, they're in order of angle, and there are as many
@@ -64,21 +77,25 @@ fn list_points(n: [Power]) {
   listing.print_points(Circle.of(n))
 }
 
-fn count_points(n: [Power]) {
+fn count_points(n: Fraction, center: Center, shows_center: Bool) {
   // Unless the prime test was fooled, the first line has the true count.
   claim if succeeds {
-    any Circle.of(_) returned circle {
+    any Placed.of(_, _) returned circle {
       io.printed() is some(text)
-        and if circle.has_true_primes() { count_line(count_on(product_of(n))).is_prefix_of(text) }
+        and if circle.has_true_primes() {
+          count_line(count_around(n, center.offset)).is_prefix_of(text)
+        }
     }
   }
 
   // The rest of the summary follows it.
   claim if succeeds {
-    any Circle.of(terms) returned circle { terms == n and print_summary(circle) returned _ }
+    any Placed.of(radius, around) returned circle {
+      radius == n and around == center and print_summary(circle, shows_center) returned _
+    }
   }
 
-  print_summary(Circle.of(n))
+  print_summary(Placed.of(n, center), shows_center)
 }
 
 type ImpossibleCount { count: PointCount }
@@ -107,10 +124,10 @@ fn find_smallest(count: PointCount, search: Search) -> Circle {
   smallest.with_exactly(count) else fail ImpossibleCount { count }
 }
 
-fn print_summary(circle: Circle) {
-  claim if succeeds { io.printed() == summary.describe(circle) }
+fn print_summary(circle: Placed, shows_center: Bool) {
+  claim if succeeds { io.printed() == summary.describe(circle, shows_center) }
 
-  io.write_stdout(summary.describe(circle))
+  io.write_stdout(summary.describe(circle, shows_center))
 }
 
 fn run(command: Command) {
@@ -120,19 +137,24 @@ fn run(command: Command) {
       :points(terms) => any read_number(given) returned n {
         given == terms and list_points(n) returned _
       }
-      :count(terms) => any read_number(given) returned n {
-        given == terms and count_points(n) returned _
+      :count(terms, around) => any fraction.parse(given) returned n {
+        given == terms and any read_center(text) returned center {
+          text == around.center and count_points(n, center, text is not none) returned _
+        }
       }
       :smallest(count, search) => any find_smallest(wanted, how) returned circle {
-        wanted == count and how == search and print_summary(circle) returned _
+        wanted == count
+          and how == search
+          and print_summary(Placed.at_origin(circle), false) returned _
       }
     }
   }
 
   match command {
     :points(terms) => list_points(read_number(terms))
-    :count(terms) => count_points(read_number(terms))
-    :smallest(count, search) => print_summary(find_smallest(count, search))
+    :count(terms, around) =>
+      count_points(fraction.parse(terms), read_center(around.center), around.center is not none)
+    :smallest(count, search) => print_summary(Placed.at_origin(find_smallest(count, search)), false)
   }
 }
 
@@ -164,12 +186,15 @@ fn main() -> u8 {
   run_command_line() catch e {
     return match e {
       cli.Error(mistake) => refuse(:bad_input, "{mistake} (see --help)")
-      listing.Refusal(:no_points(obstacle)) =>
-        refuse(:nothing_found, "no points: {summary.explain(obstacle)}")
+      listing.Refusal(:no_points(obstacle)) => refuse(
+        :nothing_found,
+        "no points: {summary.explain(:obstacle(obstacle.base, obstacle.exponent))}",
+      )
       listing.Refusal(:too_large) =>
         refuse(:bad_input, "that circle can be counted, but is too large to list")
       ImpossibleCount { count } =>
         refuse(:nothing_found, "no circle around the origin has {count} points: they come in fours")
+      center.Invalid(problem) => refuse(:bad_input, problem.message)
       product.Invalid(problem) => refuse(:bad_input, problem.message)
       io.Error(error) if error.reason == :closed => closed_pipe_code
       io.Error(error) => refuse(:lost_output, "the output is incomplete: {error}")

@@ -75,6 +75,51 @@ test "a squared radius of over 1,000 digits is shown as a product" with scenario
   })
 }
 
+test "count takes fractions and a center" with scenarios {
+  with_tool(() => {
+    expect run_command("count '5^4*13*34 / 484' --center 18/44,5/22") == prints([
+      "points: 7",
+      "squared radius: 138125/242",
+      "center: 9/22,5/22",
+      "factors: 5^4 * 13 * 17 / 242",
+      "  5 = 2^2 + 1^2",
+      "  13 = 3^2 + 2^2",
+      "  17 = 4^2 + 1^2",
+    ])
+    expect run_command("count 5^1000000000000/9 --center 1/3,0") == prints([
+      "points: 1000000000001",
+      "squared radius: 5^1000000000000/9",
+      "center: 1/3,0",
+      "factors: 5^1000000000000 / 9",
+      "  5 = 2^2 + 1^2",
+    ])
+    expect run_command("count 1/4 --center -1/2,0")
+      == prints(["points: 2", "squared radius: 1/4", "center: -1/2,0", "factors: 1 / 4"])
+    expect run_command("count 0/3 --center 0,0")
+      == prints(["points: 1", "squared radius: 0", "center: 0,0"])
+    expect run_command("count 50/2") == run_command("count 25")
+  })
+}
+
+const misses_grid = "no whole point is at that distance from the center"
+
+test "count says why a fraction or a center leaves no points" with scenarios {
+  with_tool(() => {
+    expect run_command("count 29/49 --center 1/7,0")
+      == prints(["points: 0", "squared radius: 29/49", "center: 1/7,0", "reason: {misses_grid}"])
+    expect run_command("count 0 --center 1/2,0")
+      == prints(["points: 0", "squared radius: 0", "center: 1/2,0", "reason: {misses_grid}"])
+    expect run_command("count 25/2")
+      == prints(["points: 0", "squared radius: 25/2", "reason: {misses_grid}"])
+    expect run_command("count 75/9") == prints([
+      "points: 0",
+      "squared radius: 25/3",
+      "reason: the prime 3 is 3 mod 4, and its exponent (-1) is odd",
+    ])
+    expect run_command("count 5^2000*13/75").stdout.lines()[1] == "squared radius: 5^1998 * 13/3"
+  })
+}
+
 test "smallest describes the circle that it finds" with scenarios {
   with_tool(() => {
     for (count, n) in [(0, "3"), (1, "0"), (4, "1"), (24, "325"), (4000000028, "5^1000000006")] {
@@ -93,6 +138,9 @@ test "a wrong command line exits with 2" with scenarios {
     expect run_command("count 4^9223372036854775807")
       == refuses(2, product.Invalid.huge_exponent.message)
     expect run_command("smallest -4") == refuses(2, "POINTS must be at least 0 (see --help)")
+    expect run_command("count 5/0") == refuses(2, product.Invalid.zero_denominator.message)
+    expect run_command("count 5 --center 0.5,0") == refuses(2, center.Invalid.not_a_pair.message)
+    expect run_command("count 5 --center 1/7,1/143") == refuses(2, center.Invalid.too_fine.message)
     for arguments in ["", "count", "325", "smallest -4", "smallest x"] {
       expect run_command(arguments).exit_code == 2
     }

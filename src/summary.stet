@@ -1,6 +1,8 @@
 // Describes a circle in words.
-import ./circle { Circle }
-import ./product { Power, product_of }
+import ./fraction { Fraction }
+import ./naturals { is_one }
+import ./placed { Placed, Reason }
+import ./product { Power }
 import ./two_squares
 
 // A longer squared radius is only shown as a product. Its digits might not even fit in memory.
@@ -8,36 +10,43 @@ const max_digits_shown = 1000
 
 pub spec fn count_line(count: Int) -> List<u8> { "points: " + signed_decimal(count) + "\n" }
 
-pub fn describe(circle: Circle) -> Text {
+pub fn describe(circle: Placed, shows_center: Bool) -> Text {
   // It begins with the circle's count and its squared radius.
-  claim (count_line(circle.predicted_count()) + radius_line(circle)).is_prefix_of(result)
+  claim (count_line(circle.predicted_count()) + radius_line(circle.squared_radius)).is_prefix_of(
+    result
+  )
 
-  heading = "points: {circle.point_count()}\n{radius_line(circle)}"
-  match circle {
-    :origin => heading
-    :empty(obstacle, _) => "{heading}reason: {explain(obstacle)}\n"
-    :factored(factors) => heading + describe_factors(factors)
+  n = circle.squared_radius
+  center_line = if shows_center { "center: {circle.center}\n" } else { "" }
+  heading = "points: {circle.point_count()}\n{radius_line(n)}{center_line}"
+  match circle.points {
+    :center_alone => heading
+    :empty(reason) => "{heading}reason: {explain(reason)}\n"
+    :spokes(_, _) => heading + describe_factors(n)
   }
 }
 
-fn radius_line(circle: Circle) -> Text {
-  claim result == "squared radius: " + decimal(circle.squared_radius()) + "\n"
-    or (circle is :empty(_, terms) | :factored(terms)
-      and result == "squared radius: {product.show(terms)}\n")
+fn radius_line(n: Fraction) -> Text {
+  spec ending = if n.bottom() == 1 { "\n" } else { "/" + decimal(n.bottom()) + "\n" }
+  claim result == "squared radius: " + decimal(n.top()) + ending
+    or result == "squared radius: " + product.show(n.numerator) + ending
 
-  match circle {
-    :origin => "squared radius: 0\n"
-    :empty(_, terms) | :factored(terms) => "squared radius: {show_number(terms)}\n"
+  below = if is_one(n.denominator) { "" } else { "/{n.denominator}" }
+  "squared radius: {show_number(n.numerator)}{below}\n"
+}
+
+pub fn explain(reason: Reason) -> Text {
+  match reason {
+    :obstacle(prime, exponent) =>
+      "the prime {prime} is 3 mod 4, and its exponent ({exponent}) is odd"
+    :misses_grid => "no whole point is at that distance from the center"
   }
 }
 
-pub fn explain(obstacle: Power) -> Text {
-  "the prime {obstacle.base} is 3 mod 4, and its exponent ({obstacle.exponent}) is odd"
-}
-
-fn describe_factors(factors: [Power]) -> Text {
-  var text = "factors: {product.show(factors)}\n"
-  for factor in factors {
+fn describe_factors(n: Fraction) -> Text {
+  below = if is_one(n.denominator) { "" } else { " / {n.denominator}" }
+  var text = "factors: {product.show(n.numerator)}{below}\n"
+  for factor in n.numerator {
     if not two_squares.can_split(factor.base) { continue }
     piece = two_squares.split(factor.base)
     text.add("  {factor.base} = {piece.x}^2 + {piece.y}^2\n")

@@ -63,7 +63,7 @@ fn Tally.times_power(self, factor: Power, scale: Scale) -> Tally {
 fn Tally.times_mixtures(self, z: Class, count: Int, scale: Scale) -> Tally {
   require count >= 0
 
-  if count == 0 { return self }
+  if count == 0 { return copy self }
   (a, b) = if count % 2 == 1 { (count / 2, count / 2) } else { (count - 1, 0) }
   shorter = @times_mixtures(z, a, scale)
   var all = shorter.times(z.pow(b + 1, scale), scale)
