@@ -4,6 +4,7 @@ part proofs/listing
 import io
 import parallel
 import ./audit { Audit }
+import ./center { origin }
 import ./circle { Circle }
 import ./product { Power, product_of }
 import ./sweep { Packed, Sweep }
@@ -84,7 +85,7 @@ fn print_quadrants(factors: [Power], points_in_each: Int) {
   }
 
   squared_radius = product.multiply_out(factors)
-  var sweep = Sweep(Tables(factors), squared_radius)
+  var sweep = Sweep(Tables(factors, 1), squared_radius, 1)
   batch_size = batch_words.ceil_div(sweep.width())
   spec var listed = List<Point>()
   for turns, quadrant in Quadrant.all {
@@ -93,7 +94,7 @@ fn print_quadrants(factors: [Power], points_in_each: Int) {
     invariant every point in listed { quadrant_of(point) < turns }
 
     var audit = Audit(squared_radius, sweep.width())
-    sweep.restart()
+    sweep.restart(origin.offset)
     var points = sweep.next_points(batch_size)
     while points.count > 0 {
       invariant io.printed() == lines_of(listed) + lines_of(turn_all(audit.accepted, turns))

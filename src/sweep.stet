@@ -1,10 +1,13 @@
-// Yields the points of a circle's first quadrant in order of angle, without holding them all.
+// Yields the points of a circle's first quadrant in order of angle, without holding them all. As
+// spokes from some center, they're just the ones that end on the grid.
 //
 // Multiplying the columns by one row turns them all by the same angle, so each row gives a stream
 // of points that's already in order. A tournament tree merges those streams. In this quadrant y
 // rises with the angle, so the order is exact, and no angle is ever worked out.
 import big { Nat, limbs_value }
+import ./center { Offset, Scale }
 import ./gaussian { Gaussian }
+import ./streams { Stream, Streams }
 import ./tables { Tables }
 import ./theory/points { Point }
 import ./words
@@ -65,9 +68,6 @@ pub spec fn Packed.values(self) -> List<Point> {
   range_list(0, @count).map(at => @value_at(at))
 }
 
-// A row's place in its stream, which goes once around the columns.
-type Cursor { column: Size, remaining: Size }
-
 // A row in the tournament. The key is the top 63 bits of its next y, which settle most matches.
 type Entrant { key: u64, row: Int }
 
@@ -77,9 +77,10 @@ const finished = u64.max_value()
 pub type Sweep {
   rows: Packed,
   columns: Packed,
-  cursors: List<Cursor>,
-  heads: Packed,    // The next point of each row.
-  key_start: Size,  // The bit of y that a key is read from.
+  streams: Streams,
+  remaining: List<Stream>,  // What's left of each row's stream.
+  heads: Packed,            // The next point of each row.
+  key_start: Size,          // The bit of y that a key is read from.
 
   // The winner is at 0, and every other place has the loser of the match between the winners below
   // it. Below place n are 2n and 2n + 1, and row r enters from place `tree.size + r`.
@@ -87,24 +88,17 @@ pub type Sweep {
 }
 
 // It has no points until `restart` is called.
-pub fn Sweep.new(tables: Tables, squared_radius: Nat) -> Sweep {
+pub fn Sweep.new(tables: Tables, squared_radius: Nat, scale: Scale) -> Sweep {
   radius_bits = squared_radius.bit_length().ceil_div(2)
   Sweep {
     rows: Packed.of(tables.rows),
     columns: Packed.of(tables.columns),
-    cursors: tables.rows.map(row => Cursor {
-      column: first_column(row, tables.columns),
-      remaining: 0,
-    }),
+    streams: Streams(tables, scale),
+    remaining: [],
     heads: Packed.zeros(tables.rows.size, radius_bits.ceil_div(64)),
     key_start: max(radius_bits - 64, 0),
     tree: List.filled(tables.rows.size, Entrant { key: finished, row: 0 }),
   }
-}
-
-// The products that reach 90° are turned back by a right angle, so a stream starts with those.
-fn first_column(row: Gaussian, columns: [Gaussian]) -> Size {
-  columns.partition_point(column => row.mul(column).x.sign() > 0) % columns.size
 }
 
 // The number of words in each coordinate that it yields.
@@ -112,16 +106,14 @@ pub fn Sweep.width(self) -> Size { @heads.width }
 
 pub fn Sweep.is_finished(self) -> Bool { @tree[0].key == finished }
 
-// Goes back to the angle 0. A stream that has run out is already back at its first column.
-pub fn Sweep.restart(edit self) {
+// Goes back to the angle 0, for the spokes that end on the grid if they start from this offset.
+pub fn Sweep.restart(edit self, offset: Offset) {
   require @is_finished()
 
+  @remaining = @streams.toward(offset)
   row_count = @tree.size
   var winners = @tree + @tree
-  for row in 0..row_count {
-    @cursors[row].remaining = @columns.count
-    winners[row_count + row] = @advance(row)
-  }
+  for row in 0..row_count { winners[row_count + row] = @advance(row) }
 
   for place in reverse 1..row_count {
     (left, right) = (winners[2 * place], winners[2 * place + 1])
@@ -170,10 +162,14 @@ fn Sweep.beats(self, a: Entrant, b: Entrant) -> Bool {
 
 // Works out a row's next point.
 fn Sweep.advance(edit self, row: Size) -> Entrant {
-  Cursor { column, remaining } = @cursors[row]
-  if remaining == 0 { return Entrant { key: finished, row } }
-  next_column = if column + 1 == @columns.count { 0 } else { column + 1 }
-  @cursors[row] = Cursor { column: next_column, remaining: remaining - 1 }
+  edit stream = @remaining[row]
+  if stream.run.start == stream.run.end {
+    stream = Stream { run: stream.next_run, next_run: stream.run }
+    if stream.run.start == stream.run.end { return Entrant { key: finished, row } }
+  }
+
+  column = @streams.columns[stream.run.start]
+  stream.run.start += 1
 
   multiply(edit @heads.point(row), @rows.point(row), @columns.point(column))
   Entrant { key: words.bits_from(@heads.y(row), @key_start) >> 1, row }

@@ -1,10 +1,11 @@
+import ./center { Center, origin }
 import ./naturals { nat }
 import ./product { Power }
 import ./two_squares
 
-fn Sweep.drain(edit self) -> List<Gaussian> {
+fn Sweep.drain(edit self, offset: Offset) -> List<Gaussian> {
   var found = List<Gaussian>()
-  @restart()
+  @restart(offset)
   while not @is_finished() {
     points = @next_points(5)
     for at in 0..points.count {
@@ -40,8 +41,8 @@ fn plain_points(factors: [Power]) -> List<Gaussian> {
 fn expect_plain_points(primes: Str) {
   factors = product.parse(primes)
   expected = plain_points(factors)
-  var sweep = Sweep(Tables(factors), product.multiply_out(factors))
-  for _ in 0..2 { expect sweep.drain() == expected }
+  var sweep = Sweep(Tables(factors, 1), product.multiply_out(factors), 1)
+  for _ in 0..2 { expect sweep.drain(origin.offset) == expected }
 }
 
 type Few = Int where 0 <= it <= 3
@@ -61,4 +62,24 @@ test "radii at the edges of a word" {
 test "points whose keys tie are still in order" {
   large = [44, 50, 126].map(offset => nat(10).pow(30).add(nat(offset)).pow(2).add(nat(1)))
   expect_plain_points("5 * 13 * {large[0]} * {large[1]} * {large[2]}")
+}
+
+fn ends_on_grid(spoke: Gaussian, offset: Offset) -> Bool {
+  [spoke.x.add_int(offset.x), spoke.y.add_int(offset.y)].all(
+    end => naturals.modulo(end.magnitude, nat(offset.scale)).is_zero()
+  )
+}
+
+test "from an offset, it yields the plain version's spokes that end on the grid" (
+  scale: Scale,
+  exponents: [Few; 5],
+  chosen: u16,
+) {
+  [a, b, c, d, e] = exponents
+  factors = product.parse("2^{a} * 5^{b} * 13^{c} * 17^{d} * 29 * 18446744073709551557^{e}")
+  all = plain_points(factors)
+  spoke = all[chosen % all.size]
+  offset = Center.parse("-{spoke.x}/{scale},-{spoke.y}/{scale}").offset
+  var sweep = Sweep(Tables(factors, offset.scale), product.multiply_out(factors), offset.scale)
+  expect sweep.drain(offset) == all.filter(other => ends_on_grid(other, offset))
 }

@@ -1,16 +1,19 @@
 // Factors a circle into two smaller ones. Up to a turn by right angles, each of its points is the
 // product of just one point from each, so a circle of n points usually needs tables of about √n.
 import big { power }
+import ./center { Scale }
 import ./circle { kind }
 import ./gaussian { Gaussian }
+import ./naturals { modulo, nat }
 import ./product { Power, product_of }
 import ./two_squares
 
 // Each list has points of the first quadrant, in order of angle.
 pub data Tables { rows: List<Gaussian>, columns: List<Gaussian> }
 
-// `factors` are the prime factors of a circle that has points.
-pub fn Tables.new(factors: [Power]) -> Tables {
+// `factors` are the prime factors of a circle that has points. Those that divide the center's scale
+// go in the columns, and may come twice.
+pub fn Tables.new(factors: [Power], scale: Scale) -> Tables {
   // Any row times any column is on the circle.
   claim every row in result.rows {
     every column in result.columns { row.norm() * column.norm() == product_of(factors) }
@@ -19,17 +22,17 @@ pub fn Tables.new(factors: [Power]) -> Tables {
   var rows: List<Gaussian> = [Gaussian(1, 0)], columns: List<Gaussian> = [Gaussian(1, 0)]
   spec var row_norm = 1
   spec var column_norm = 1
-  goes_in_rows = share_out(factors)
+  goes_in_rows = share_out(factors, scale)
   for at, factor in factors {
     invariant every row in rows { row.norm() == row_norm }
     invariant every column in columns { column.norm() == column_norm }
     invariant row_norm * column_norm == product_of(factors[..at])
 
     if goes_in_rows[at] {
-      rows = products(rows, pieces(factor))
+      rows = products(rows, pieces(factor, scale))
       spec row_norm *= power(factor.base.value(), factor.exponent)
     } else {
-      columns = products(columns, pieces(factor))
+      columns = products(columns, pieces(factor, scale))
       spec column_norm *= power(factor.base.value(), factor.exponent)
     }
   }
@@ -43,21 +46,31 @@ pub fn Tables.new(factors: [Power]) -> Tables {
 fn is_lower(a: Gaussian, b: Gaussian) -> Bool { a.y.compare(b.y) < 0 }
 
 // Says which factors go in the rows, so that the two tables have about the same size.
-fn share_out(factors: [Power]) -> List<Bool> {
-  sizes = factors.map(factor => if kind(factor.base) == :split { factor.exponent + 1 } else { 1 })
-  largest_first = List.filled_by(sizes.size, at => at).sorted_by(at => -sizes[at])
+fn share_out(factors: [Power], scale: Scale) -> List<Bool> {
+  sizes = factors.map(factor => piece_count(factor, scale))
+  is_free = factors.map(factor => not divides_scale(factor, scale))
+
+  // After those that have to go in the columns, the largest come first.
+  order = List.filled_by(sizes.size, at => at).sorted_by(at => (is_free[at], -sizes[at]))
   var goes_in_rows = List.filled(factors.size, false), row_count = 1, column_count = 1
-  for at in largest_first {
-    goes_in_rows[at] = row_count < column_count
+  for at in order {
+    goes_in_rows[at] = is_free[at] and row_count < column_count
     if goes_in_rows[at] { row_count *= sizes[at] } else { column_count *= sizes[at] }
   }
 
   goes_in_rows
 }
 
+fn divides_scale(factor: Power, scale: Scale) -> Bool { modulo(nat(scale), factor.base).is_zero() }
+
+fn piece_count(factor: Power, scale: Scale) -> Int {
+  if kind(factor.base) != :split { return 1 }
+  if divides_scale(factor, scale) { 2 } else { factor.exponent + 1 }
+}
+
 // Returns the complex integers whose norm is this power of a prime, with one of each four that are
 // right angles apart.
-fn pieces(factor: Power) -> List<Gaussian> {
+fn pieces(factor: Power, scale: Scale) -> List<Gaussian> {
   require kind(factor.base) != :inert or factor.exponent % 2 == 0
   claim every piece in result { piece.norm() == power(factor.base.value(), factor.exponent) }
 
@@ -67,6 +80,11 @@ fn pieces(factor: Power) -> List<Gaussian> {
     :inert => {
       proof big.exponents_add(prime.value(), exponent / 2, exponent / 2)
       [Gaussian.real(prime.pow(exponent / 2))]
+    }
+    // Any other mixture is a multiple of the prime, and such a spoke never ends on the grid.
+    :split if exponent > 0 and divides_scale(factor, scale) => {
+      unmixed = two_squares.split(prime).pow(exponent)
+      [unmixed.conjugate(), unmixed]
     }
     :split => mixtures(two_squares.split(prime), exponent)
   }
