@@ -1,18 +1,22 @@
-// Checks each point of a quadrant before it's printed. If they're all on the circle, each is higher
-// than the last, and there are as many as were predicted, then the list is exactly right.
+// Checks each spoke of a quadrant before its point is printed. If they all have the right length
+// and end on the grid, each is higher than the last, and the quadrants have as many as were
+// predicted, then the list is exactly right.
 import big { Nat, limbs_value }
+import ./center { Offset, Scale }
 import ./sweep { Packed }
 import ./theory/angles { climb }
 import ./theory/points { Point }
+import ./theory/spokes { all_land, lands }
 import ./words { weight }
 
 pub type Audit {
   squared_radius: List<u64>,
   last_y: List<u64>,
+  pub readonly offset: Offset,
   pub readonly count: Int = 0,
   pub readonly accepted: ProofOnly<List<Point>> = proof_only([]),
 }
-  claim climb(@accepted, @circle())
+  claim climb(@accepted, @circle()) and all_land(@accepted, @offset)
   claim @count == @accepted.size
   claim @count == 0 or @accepted[@count - 1].y == limbs_value(@last_y)
   claim @squared_radius.size == 2 * @last_y.size + 1
@@ -21,20 +25,26 @@ pub type Audit {
 pub spec fn Audit.circle(self) -> Int { limbs_value(@squared_radius) }
 
 // `width` is the number of words in a coordinate.
-pub fn Audit.new(squared_radius: Nat, width: Size) -> Audit {
+pub fn Audit.new(squared_radius: Nat, offset: Offset, width: Size) -> Audit {
   require squared_radius.limbs.size <= 2 * width
   claim result.circle() == squared_radius.value() and result.accepted.is_empty()
+  claim result.offset == offset
 
   // With the extra word, not even a wrong point's x² + y² can wrap around.
   proof fits_in_more_words(squared_radius.limbs, 2 * width + 1)
-  Audit { squared_radius: words.of(squared_radius, 2 * width + 1), last_y: words.zeros(width) }
+  Audit {
+    squared_radius: words.of(squared_radius, 2 * width + 1),
+    last_y: words.zeros(width),
+    offset,
+  }
 }
 
 pub fn Audit.accepts(edit self, points: Packed) -> Bool {
   // It refuses every wrong batch, and no right one.
-  claim result == climb(old @accepted + points.values(), @circle())
+  claim result
+    == (climb(old @accepted + points.values(), @circle()) and all_land(points.values(), @offset))
   claim if result { @accepted == old @accepted + points.values() }
-  claim @circle() == (old self).circle()
+  claim @circle() == (old self).circle() and @offset == old @offset
 
   var norm = words.zeros(@squared_radius.size)
   for at in 0..points.count {
@@ -46,12 +56,24 @@ pub fn Audit.accepts(edit self, points: Packed) -> Bool {
     if norm != @squared_radius { return false }
     if words.is_zero(x) { return false }  // That's the next quadrant's first point.
     if @count > 0 and not words.is_less(@last_y, y) { return false }
+    if not ends_on_grid(x, y, @offset) { return false }
     @last_y.copy_from(y)
     @count += 1
     @accepted = proof_only(@accepted + [points.value_at(at)])
   }
 
   true
+}
+
+inline fn ends_on_grid(x: [u64], y: [u64], offset: Offset) -> Bool {
+  claim result == lands(Point { x: limbs_value(x), y: limbs_value(y) }, offset)
+
+  offset.is_whole()
+    or (is_whole_sum(x, offset.x, offset.scale) and is_whole_sum(y, offset.y, offset.scale))
+}
+
+inline fn is_whole_sum(steps: [u64], start: Int, scale: Scale) -> Bool {
+  (Int(words.remainder(steps, u64(scale))) + start) % scale == 0
 }
 
 inline fn set_norm(edit norm: [u64], x: [u64], y: [u64]) {

@@ -17,6 +17,11 @@ pub const origin = Center { corner: Gaussian(0, 0), offset: Offset { x: 0, y: 0,
 
 pub fn Offset.is_whole(self) -> Bool { @scale == 1 }
 
+// Where the center lies in its cell once the whole grid is turned clockwise by a right angle.
+pub fn Offset.turned_back(self) -> Offset {
+  Offset { ..self, x: @y, y: if @x == 0 { 0 } else { @scale - @x } }
+}
+
 pub table Invalid  | message: Str {
   not_a_pair       | "a center is two whole numbers or fractions, such as -5/6,2"
   zero_denominator | "a center's denominator can't be 0"

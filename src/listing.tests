@@ -1,11 +1,11 @@
 import system { FakeStdout }
-import ./helpers { points_by_search }
+import ./helpers { SmallCircle, Through, points_by_search, small_circles }
 
 with Stdout = FakeStdout.new()
 
-fn listed(squared_radius: Str) -> Text {
+fn listed(squared_radius: Str, center: Str = "0,0") -> Text {
   start = Stdout.out.size
-  print_points(Circle.of(product.parse(squared_radius)))
+  print_points(Placed.of(fraction.parse([squared_radius]), Center.parse(center)))
   Stdout.out[start..].utf8() else panic("the list is text")
 }
 
@@ -30,4 +30,38 @@ test "a list that could never be finished is refused" {
   expect listed(
     each("5^9223372036854775807", "65^99999999", "2^999999999999999999")
   ) fails Refusal.too_large
+}
+
+fn expect_same_as_search_around(circle: SmallCircle) {
+  expected = circle.search().map(((x, y)) => "{x} {y}\n").join("")
+  if expected.is_empty() {
+    expect listed(circle.squared_radius(), circle.center()) fails Refusal.no_points(_)
+  } else {
+    expect listed(circle.squared_radius(), circle.center()) == expected
+  }
+}
+
+test "every small circle's list matches a search, around every center" {
+  for circle in small_circles(each(1..=6)) { expect_same_as_search_around(circle) }
+}
+
+test "the list of a circle through a point matches a search" (through: Through) {
+  expect_same_as_search_around(through.circle())
+}
+
+test "moving the center by whole steps moves each point by them" (
+  through: Through,
+  across: Integer,
+  up: Integer,
+) {
+  circle = through.circle()
+  (x, y) =
+    (across.mul_int(circle.scale).add_int(circle.x), up.mul_int(circle.scale).add_int(circle.y))
+  expect listed(circle.squared_radius(), "{x}/{circle.scale},{y}/{circle.scale}")
+    == circle.search().map(point => "{across.add_int(point.0)} {up.add_int(point.1)}\n").join("")
+}
+
+test "a huge circle that misses the grid is empty, and not too large" {
+  expect listed("5^9223372036854775807", "1/3,0") fails Refusal.no_points(:misses_grid)
+  expect listed("5^9223372036854775807", "1/5,2/5") fails Refusal.too_large
 }

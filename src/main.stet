@@ -8,7 +8,7 @@ import ./fraction { Fraction }
 import ./listing { is_listing }
 import ./placed { Placed }
 import ./primes { test_is_exact_on_words }
-import ./product { Power, product_of }
+import ./product
 import ./smallest { PointCount }
 import ./summary { count_line }
 import ./theory/divisors { is_prime }
@@ -18,7 +18,7 @@ import ./theory/spokes { count_around }
 // Finds the whole points on the circle x^2 + y^2 = N. Write N as a number or as a product, such as
 // 325 or '5^2*13'. Several arguments are multiplied together.
 type Command =
-  | points(n: Terms)                      // list the points as "x y", in order of angle
+  | points(n: Terms, Around)              // list the points as "x y", in order of angle
   | count(n: Terms, Around)               // count the points, and show how N's primes split
   | smallest(points: PointCount, Search)  // find the smallest circle with exactly this many points
 
@@ -46,35 +46,38 @@ fn refuse(exit: Exit, message: Str) -> u8 {
   io.report(exit.code, "circle: {system.unquoted_line(message)}")
 }
 
-fn read_number(terms: [Text]) -> List<Power> { terms.flat_map(term => product.parse(term)) }
-
 fn read_center(given: Text?) -> Center {
   if given is some(text) { Center.parse(text) } else { origin }
 }
 
-fn list_points(n: [Power]) {
-  // Each line is a different point of n's circle, they're in order of angle, and there are as many
+fn list_points(n: Fraction, center: Center) {
+  // Each line is a different point of the circle, they're in order of angle, and there are as many
   // as were predicted. Unless the prime test was fooled, that's all of them.
   claim if succeeds {
-    any Circle.of(_) returned circle {
-      is_listing(io.printed(), product_of(n), circle.predicted_count())
-        and if circle.has_true_primes() { circle.predicted_count() == count_on(product_of(n)) }
+    any Placed.of(_, _) returned circle {
+      is_listing(io.printed(), n, center, circle.predicted_count())
+        and if circle.has_true_primes() {
+          circle.predicted_count() == count_around(n, center.offset)
+        }
     }
   }
 
   // It only says that there are no points if that's so.
-  claim if fails listing.Refusal.no_points(obstacle) and is_prime(obstacle.base.value()) {
-    count_on(product_of(n)) == 0
+  claim if fails listing.Refusal.no_points(:obstacle(prime, _)) and is_prime(prime.value()) {
+    count_around(n, center.offset) == 0
   }
 
-  // The prime that it names is the one that factoring n turned up.
-  claim if fails listing.Refusal.no_points(obstacle) {
-    any Circle.of(terms) returned circle {
-      terms == n and circle is :empty(found, _) and found == obstacle
+  // The reason that it gives is the one that factoring n turned up.
+  claim if fails listing.Refusal.no_points(reason) {
+    any Placed.of(radius, around) returned circle {
+      radius == n
+        and around == center
+        and circle.points == :empty(reason)
+        and if circle.has_true_primes() { count_around(n, center.offset) == 0 }
     }
   }
 
-  listing.print_points(Circle.of(n))
+  listing.print_points(Placed.of(n, center))
 }
 
 fn count_points(n: Fraction, center: Center, shows_center: Bool) {
@@ -134,8 +137,10 @@ fn run(command: Command) {
   // It only succeeds if the command that was asked for did, on the arguments that were given.
   claim if succeeds {
     match command {
-      :points(terms) => any read_number(given) returned n {
-        given == terms and list_points(n) returned _
+      :points(terms, around) => any fraction.parse(given) returned n {
+        given == terms and any read_center(text) returned center {
+          text == around.center and list_points(n, center) returned _
+        }
       }
       :count(terms, around) => any fraction.parse(given) returned n {
         given == terms and any read_center(text) returned center {
@@ -151,7 +156,7 @@ fn run(command: Command) {
   }
 
   match command {
-    :points(terms) => list_points(read_number(terms))
+    :points(terms, around) => list_points(fraction.parse(terms), read_center(around.center))
     :count(terms, around) =>
       count_points(fraction.parse(terms), read_center(around.center), around.center is not none)
     :smallest(count, search) => print_summary(Placed.at_origin(find_smallest(count, search)), false)
@@ -186,10 +191,8 @@ fn main() -> u8 {
   run_command_line() catch e {
     return match e {
       cli.Error(mistake) => refuse(:bad_input, "{mistake} (see --help)")
-      listing.Refusal(:no_points(obstacle)) => refuse(
-        :nothing_found,
-        "no points: {summary.explain(:obstacle(obstacle.base, obstacle.exponent))}",
-      )
+      listing.Refusal(:no_points(reason)) =>
+        refuse(:nothing_found, "no points: {summary.explain(reason)}")
       listing.Refusal(:too_large) =>
         refuse(:bad_input, "that circle can be counted, but is too large to list")
       ImpossibleCount { count } =>

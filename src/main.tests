@@ -23,6 +23,19 @@ test "points lists a circle, or says why it can't" with scenarios {
   })
 }
 
+test "points takes fractions and a center" with scenarios {
+  with_tool(() => {
+    expect run_command("points 25/4 --center 1/2,0")
+      == prints(["3 0", "2 2", "-1 2", "-2 0", "-1 -2", "2 -2"])
+    expect run_command("points 25/2 25/9 --center -5/6,13/6")
+      == prints(["5 3", "0 8", "-6 5", "-5 -2", "2 -3"])
+    expect run_command("points --center=-3,8/2 0") == prints(["-3 4"])
+    expect run_command("points 0 --center 1/2,0") == refuses(1, "no points: {misses_grid}")
+    expect run_command("points 25/3")
+      == refuses(1, "no points: the prime 3 is 3 mod 4, and its exponent (-1) is odd")
+  })
+}
+
 data Term { base: Int where 0 <= it <= 30, exponent: Int where 0 <= it <= 2, is_own_argument: Bool }
 
 // The claims start from the product that was read, so this covers the way there.

@@ -1,5 +1,6 @@
 // Operations on whole numbers of any size that the big library doesn't have.
 import big { Nat, power }
+import ./words
 
 pub fn nat(n: Int) -> Nat {
   require n >= 0
@@ -30,13 +31,7 @@ pub fn exact_quotient(n: Nat, divisor: Nat) -> Nat? {
 pub fn modulo(n: Nat, modulus: Nat) -> Nat { divide(n, modulus).remainder }
 
 // Unlike `modulo`, this allocates nothing.
-pub fn modulo_word(n: Nat, modulus: u64) -> u64 {
-  require modulus > 0
-
-  var remainder = u64(0)
-  for limb in reverse n.limbs { remainder = remainder.div_wide(limb, modulus).1 }
-  remainder
-}
+pub fn modulo_word(n: Nat, modulus: u64) -> u64 { words.remainder(n.limbs, modulus) }
 
 // Returns the number whose `degree`th power is n, if there is one. It's found a bit at a time.
 pub fn exact_root(n: Nat, degree: Size) -> Nat? {

@@ -89,6 +89,15 @@ pub inline fn is_zero(a: [u64]) -> Bool {
   a.all(word => word == 0)
 }
 
+pub inline fn remainder(a: [u64], modulus: u64) -> u64 {
+  require modulus > 0
+  claim result == limbs_value(a) % modulus
+
+  var rest = u64(0)
+  for word in reverse a { rest = rest.div_wide(word, modulus).1 }
+  rest
+}
+
 // The total has gone up by this amount, unless that didn't fit.
 pub spec fn has_grown(total: [u64], before: [u64], amount: Int) -> Bool {
   expected = limbs_value(before) + amount

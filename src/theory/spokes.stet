@@ -28,6 +28,17 @@ pub spec fn lands(spoke: Point, offset: Offset) -> Bool {
   divides(offset.scale, spoke.x + offset.x) and divides(offset.scale, spoke.y + offset.y)
 }
 
+pub spec fn all_land(spokes: [Point], offset: Offset) -> Bool {
+  every spoke in spokes { lands(spoke, offset) }
+}
+
+pub spec fn end_of(spoke: Point, center: Center) -> Point {
+  Point {
+    x: center.corner.x.value() + quotient(spoke.x + center.offset.x, center.offset.scale),
+    y: center.corner.y.value() + quotient(spoke.y + center.offset.y, center.offset.scale),
+  }
+}
+
 pub spec fn landings_on(norm: Int, offset: Offset) -> Int {
   points_on(norm).count(spoke => lands(spoke, offset))
 }
