@@ -13,8 +13,8 @@ pub spec fn Fraction.equals(self, other: Fraction) -> Bool {
   @top() * other.bottom() == other.top() * @bottom()
 }
 
-pub fn Fraction.whole(numerator: [Power]) -> Fraction {
-  Fraction { numerator, denominator: nat(1) }
+pub spec fn Fraction.is_below(self, other: Fraction) -> Bool {
+  @top() * other.bottom() < other.top() * @bottom()
 }
 
 // Multiplies the arguments together.

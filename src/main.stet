@@ -1,22 +1,21 @@
-import big { Nat }
 import cli
 import io
 import system
 import ./center { Center, origin }
-import ./circle { Circle }
 import ./fraction { Fraction }
+import ./halves { PointCount }
 import ./listing { is_listing }
 import ./placed { Placed }
 import ./primes { test_is_exact_on_words }
 import ./product
-import ./smallest { PointCount }
 import ./summary { count_line }
 import ./theory/divisors { is_prime }
-import ./theory/points { count_on }
 import ./theory/spokes { count_around }
 
-// Finds the whole points on the circle x^2 + y^2 = N. Write N as a number or as a product, such as
-// 325 or '5^2*13'. Several arguments are multiplied together.
+// Finds the whole points on the circle (x - X)^2 + (y - Y)^2 = N. Write N as a number or a product,
+// which may end in a denominator: 325, '5^2*13', 25/2 or '5^2*13 / 4'. Several arguments are
+// multiplied together. The center is the origin, unless a command is given one, as in
+// --center -5/6,2. Its least common denominator can be at most 1,000.
 type Command =
   | points(n: Terms, Around)              // list the points as "x y", in order of angle
   | count(n: Terms, Around)               // count the points, and show how N's primes split
@@ -30,9 +29,11 @@ data Around {
 
 data Search {
   at_least: Bool,  // allow more points, if that makes the circle smaller
+  center: Text?,   // the center, in multiples of 1/2, such as 3,-1/2
 }
 
 Command is cli.Cli
+Search is cli.Cli { center as "--center X,Y" }
 Around is cli.Cli { center as "--center X,Y" }
 
 // The reasons that a run can end without its answer.
@@ -101,30 +102,39 @@ fn count_points(n: Fraction, center: Center, shows_center: Bool) {
   print_summary(Placed.of(n, center), shows_center)
 }
 
-type ImpossibleCount { count: PointCount }
-
-spec fn Search.is_met_by(self, count: Int, n: Int) -> Bool {
-  if @at_least { count_on(n) >= count } else { count_on(n) == count }
+spec fn Search.is_met_by(self, count: Int, n: Fraction, center: Center) -> Bool {
+  found = count_around(n, center.offset)
+  if @at_least { found >= count } else { found == count }
 }
 
-fn find_smallest(count: PointCount, search: Search) -> Circle {
-  // The circle has the points that were asked for, and no smaller one has.
+fn find_smallest(count: PointCount, search: Search, center: Center) -> Placed {
+  // The circle has the points that were asked for.
   claim if succeeds {
-    n = result.squared_radius()
-    search.is_met_by(count, n) and result.predicted_count() == count_on(n)
+    n = result.squared_radius
+    result.center == center
+      and search.is_met_by(count, n, center)
+      and result.predicted_count() == count_around(n, center.offset)
   }
 
+  // No smaller one has. For no points at all, only whole squared radii compete.
   claim if succeeds and (search.at_least or test_is_exact_on_words()) {
-    every smaller in 0..result.squared_radius() { not search.is_met_by(count, smaller) }
+    every n: Fraction {
+      if n.is_below(result.squared_radius) and (count > 0 or n.bottom() == 1) {
+        not search.is_met_by(count, n, center)
+      }
+    }
   }
 
   // It only says that there's no such circle if that's so.
-  claim if fails ImpossibleCount(_) {
-    every n: Nat { not search.is_met_by(count, n.value()) }
+  claim if fails halves.Refusal.impossible(_, _, _) {
+    every n: Fraction { not search.is_met_by(count, n, center) }
   }
 
-  if search.at_least { return smallest.with_at_least(count) }
-  smallest.with_exactly(count) else fail ImpossibleCount { count }
+  if search.at_least {
+    halves.with_at_least(count, center)
+  } else {
+    halves.with_exactly(count, center)
+  }
 }
 
 fn print_summary(circle: Placed, shows_center: Bool) {
@@ -147,10 +157,13 @@ fn run(command: Command) {
           text == around.center and count_points(n, center, text is not none) returned _
         }
       }
-      :smallest(count, search) => any find_smallest(wanted, how) returned circle {
-        wanted == count
-          and how == search
-          and print_summary(Placed.at_origin(circle), false) returned _
+      :smallest(count, search) => any read_center(text) returned center {
+        text == search.center and any find_smallest(wanted, how, around) returned circle {
+          wanted == count
+            and how == search
+            and around == center
+            and print_summary(circle, text is not none) returned _
+        }
       }
     }
   }
@@ -159,7 +172,10 @@ fn run(command: Command) {
     :points(terms, around) => list_points(fraction.parse(terms), read_center(around.center))
     :count(terms, around) =>
       count_points(fraction.parse(terms), read_center(around.center), around.center is not none)
-    :smallest(count, search) => print_summary(Placed.at_origin(find_smallest(count, search)), false)
+    :smallest(count, search) => {
+      circle = find_smallest(count, search, read_center(search.center))
+      print_summary(circle, search.center is not none)
+    }
   }
 }
 
@@ -195,8 +211,15 @@ fn main() -> u8 {
         refuse(:nothing_found, "no points: {summary.explain(reason)}")
       listing.Refusal(:too_large) =>
         refuse(:bad_input, "that circle can be counted, but is too large to list")
-      ImpossibleCount { count } =>
-        refuse(:nothing_found, "no circle around the origin has {count} points: they come in fours")
+      halves.Refusal(:impossible(count, middle, spot)) => {
+        place = if middle == origin { "the origin" } else { "{middle}" }
+        refuse(
+          :nothing_found,
+          "no circle around {place} has {count.with_noun("point", "points")}: they come in {spot.groups}",
+        )
+      }
+      halves.Refusal(:not_halves) =>
+        refuse(:bad_input, "smallest needs a center whose coordinates are multiples of 1/2")
       center.Invalid(problem) => refuse(:bad_input, problem.message)
       product.Invalid(problem) => refuse(:bad_input, problem.message)
       io.Error(error) if error.reason == :closed => closed_pipe_code

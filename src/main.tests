@@ -145,6 +145,35 @@ test "smallest describes the circle that it finds" with scenarios {
   })
 }
 
+test "smallest takes a center in halves" with scenarios {
+  with_tool(() => {
+    expect run_command("smallest 9 --at-least --center 3,-1/2") == prints([
+      "points: 12",
+      "squared radius: 325/4",
+      "center: 3,-1/2",
+      "factors: 5^2 * 13 / 4",
+      "  5 = 2^2 + 1^2",
+      "  13 = 3^2 + 2^2",
+    ])
+    for (count, n, middle) in [
+      (12, "25/2", "1/2,1/2"),
+      (0, "0", "1/2,0"),
+      (0, "3", "1,2"),
+      (1, "0", "1,2"),
+    ] {
+      expect run_command("smallest {count} --center {middle}")
+        == run_command("count {n} --center {middle}")
+    }
+
+    expect run_command("smallest 6 --center 1/2,1/2")
+      == refuses(1, "no circle around 1/2,1/2 has 6 points: they come in fours")
+    expect run_command("smallest 1 --center 0,1/2")
+      == refuses(1, "no circle around 0,1/2 has 1 point: they come in twos")
+    expect run_command("smallest 0 --center 1/3,0")
+      == refuses(2, "smallest needs a center whose coordinates are multiples of 1/2")
+  })
+}
+
 test "a wrong command line exits with 2" with scenarios {
   with_tool(() => {
     expect run_command("count -5") == refuses(2, product.Invalid.not_a_product.message)

@@ -99,21 +99,12 @@ fn without(factors: [Power], denominator: Nat) -> List<Power> {
   above
 }
 
-pub fn Placed.at_origin(circle: Circle) -> Placed {
-  match circle {
-    :origin => Placed.of_radius_zero(center.origin)
-    :empty(obstacle, terms) => Placed {
-      squared_radius: Fraction.whole(terms),
-      center: center.origin,
-      points: :empty(:obstacle(obstacle.base, obstacle.exponent)),
-    }
-    :factored(factors) => Placed.of_primes(Fraction.whole(factors), center.origin)
-  }
-}
-
 pub fn Placed.of_radius_zero(center: Center) -> Placed {
   Placed {
-    squared_radius: Fraction.whole([Power { base: nat(0), exponent: 1 }]),
+    squared_radius: Fraction {
+      numerator: [Power { base: nat(0), exponent: 1 }],
+      denominator: nat(1),
+    },
     center,
     points: if center.offset.is_whole() { :center_alone } else { :empty(:misses_grid) },
   }

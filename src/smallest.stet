@@ -1,4 +1,4 @@
-// Finds the smallest circle with a given number of points.
+// Finds the smallest circle around the origin with a given number of points.
 //
 // Only primes 4k + 1 add points. One with the exponent e offers e + 1 choices, and a quadrant has
 // the product of the choices. So the smallest circle uses the first few of those primes, and gives
@@ -16,7 +16,8 @@ import ./theory/jacobi
 import ./theory/points { count_on }
 import ./theory/trades { choices_on, is_minimal, is_run, starts_from }
 
-pub type PointCount = Int where it >= 0
+// A circle around the middle of an edge is found from one here that has twice as many points.
+type PointCount = i128 where 0 <= it < 1 << 64
 
 // The first primes 4k + 1.
 type SplitPrimes { list: List<Int> }
@@ -26,7 +27,7 @@ fn SplitPrimes.of(table: PrimeTable) -> SplitPrimes {
   SplitPrimes { list: table.list.filter(prime => prime % 4 == 1) }
 }
 
-// A count below 2^63 can't use all of these.
+// A count below 2^64 can't use all of these.
 const split_primes = SplitPrimes.of(PrimeTable.below(Int(5).pow(5)))
 
 // Returns none if no circle has that many points.
@@ -58,7 +59,7 @@ pub fn with_exactly(count: PointCount) -> Circle? {
   }
 
   // Each prime at least doubles the count, which limits how many there can be.
-  choices = count / 4
+  choices = Int(count / 4)
   factors = cheapest(choices, split_primes.list[..nat(choices).bit_length() - 1])
   proof circle.prediction_is_right(factors)
   :factored(factors)
@@ -187,7 +188,7 @@ fn largest_prime_factor(n: Int) -> Int {
   Int(largest.to_u64() else panic("a factor is larger than its number"))
 }
 
-// A count below 2^63 leaves some prime below 5^5 unused. Trading five or more 5s for that prime
+// A count below 2^64 leaves some prime below 5^5 unused. Trading five or more 5s for that prime
 // shrinks the circle, and loses no points if that's half of them, rounded up.
 const highest_power_of_five = 8
 
@@ -220,7 +221,7 @@ pub fn with_at_least(count: PointCount) -> Circle {
   proof counts_of_tiny_circles()
   if count <= 1 { return :origin }
 
-  wanted = count.ceil_div(4)
+  wanted = Int((count + 3) / 4)
   var partials: List<Partial> = [Partial { value: nat(1), factors: [], needed: wanted }]
   spec ideal = first_with(wanted)
   spec var round = 0

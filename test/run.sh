@@ -40,3 +40,5 @@ expect_text err 'a squared radius is a whole number'
 
 expect_exit 0 "$PROGRAM" --help
 expect_text out usage
+expect_text out 25/2
+expect_text out '--center -5/6,2'

@@ -97,8 +97,8 @@ proof fn later_exponent_stays(factors: [Power], rest: Int, at: Int) {
   divisors.exponent_of_product(prime, product_of(factors), rest)
 }
 
-// A count below 2^63 needs at most 2^61 choices, which this many primes offer.
-const most_primes_needed = 61
+// A count below 2^64 needs at most 2^62 choices, which this many primes offer.
+const most_primes_needed = 62
 
 proof fn a_prime_is_unused(n: Int, wanted: Int, primes: [Int], unused: Int) {
   require is_run(primes), primes.size > most_primes_needed
