@@ -91,7 +91,7 @@ pub fn print_points(circle: Placed) {
 fn print_quadrants(factors: [Power], center: Center, count: Int) {
   squared_radius = product.multiply_out(factors)
   var offset = center.offset, printed_count = 0
-  var sweep = Sweep(Tables(factors, offset.scale), squared_radius, offset.scale)
+  var sweep = Sweep(Tables(factors, offset), squared_radius, offset.scale)
   batch_size = batch_words.ceil_div(sweep.width())
   spec var listed = List<Point>()
   for turns, quadrant in Quadrant.all {

@@ -1,4 +1,7 @@
 import system { FakeStdout }
+import ./gaussian { Gaussian }
+import ./naturals { nat }
+import ./primes
 import ./helpers { SmallCircle, Through, points_by_search, small_circles }
 
 with Stdout = FakeStdout.new()
@@ -64,4 +67,20 @@ test "moving the center by whole steps moves each point by them" (
 test "a huge circle that misses the grid is empty, and not too large" {
   expect listed("5^9223372036854775807", "1/3,0") fails Refusal.no_points(:misses_grid)
   expect listed("5^9223372036854775807", "1/5,2/5") fails Refusal.too_large
+}
+
+// Every prime has a piece that's 2 + i modulo 983, and only the product of those pieces lands.
+test "a circle with one point among 2^130 spokes is listed" {
+  var factors = List<Text>(), spoke = Gaussian(1, 0), x = 2
+  while factors.size < 130 {
+    if primes.is_prime(nat(x * x + 1)) {
+      factors.push("{x * x + 1}")
+      spoke = spoke.mul(Gaussian(x, 1))
+    }
+
+    x += 2 * 983
+  }
+
+  center = "{spoke.x.neg()}/983,{spoke.y.neg()}/983"
+  expect listed("{factors.join("*")}/{983 * 983}", center) == "0 0\n"
 }

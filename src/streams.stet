@@ -28,7 +28,8 @@ pub fn Streams.new(tables: Tables, scale: Scale) -> Streams {
     first_turned: tables.columns.partition_point(column => row.mul(column).x.sign() > 0),
   })
 
-  norm = Class.of(tables.rows[0], scale).mul(rows[0].conjugate, scale)
+  first = rows.first() else return Streams { rows: [], classes: [], columns: [] }
+  norm = first.conjugate.mul(first.conjugate.conjugate(scale), scale)
   classes = tables.columns.map(column => Class.of(column, scale).mul(norm, scale))
   var columns: List<Size> = List.filled_by(classes.size, at => at)
   columns.sort_by(at => (classes[at].x, classes[at].y))

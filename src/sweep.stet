@@ -104,12 +104,13 @@ pub fn Sweep.new(tables: Tables, squared_radius: Nat, scale: Scale) -> Sweep {
 // The number of words in each coordinate that it yields.
 pub fn Sweep.width(self) -> Size { @heads.width }
 
-pub fn Sweep.is_finished(self) -> Bool { @tree[0].key == finished }
+pub fn Sweep.is_finished(self) -> Bool { @tree.is_empty() or @tree[0].key == finished }
 
 // Goes back to the angle 0, for the spokes that end on the grid if they start from this offset.
 pub fn Sweep.restart(edit self, offset: Offset) {
   require @is_finished()
 
+  if @tree.is_empty() { return }
   @remaining = @streams.toward(offset)
   row_count = @tree.size
   var winners = @tree + @tree

@@ -1,11 +1,13 @@
 // Factors a circle into two smaller ones. Up to a turn by right angles, each of its points is the
 // product of just one point from each, so a circle of n points usually needs tables of about √n.
 import big { power }
-import ./center { Scale }
+import ./center { Offset, Scale }
 import ./circle { kind }
+import ./classes { Class }
 import ./gaussian { Gaussian }
-import ./naturals { modulo, nat }
+import ./naturals { is_less, modulo, nat }
 import ./product { Power, product_of }
+import ./pruning
 import ./two_squares
 
 // Each list has points of the first quadrant, in order of angle.
@@ -13,7 +15,7 @@ pub data Tables { rows: List<Gaussian>, columns: List<Gaussian> }
 
 // `factors` are the prime factors of a circle that has points. Those that divide the center's scale
 // go in the columns, and may come twice.
-pub fn Tables.new(factors: [Power], scale: Scale) -> Tables {
+pub fn Tables.new(factors: [Power], offset: Offset) -> Tables {
   // Any row times any column is on the circle.
   claim every row in result.rows {
     every column in result.columns { row.norm() * column.norm() == product_of(factors) }
@@ -22,17 +24,23 @@ pub fn Tables.new(factors: [Power], scale: Scale) -> Tables {
   var rows: List<Gaussian> = [Gaussian(1, 0)], columns: List<Gaussian> = [Gaussian(1, 0)]
   spec var row_norm = 1
   spec var column_norm = 1
+  scale = offset.scale
   goes_in_rows = share_out(factors, scale)
+  choices = factors.map(factor => pieces(factor, scale))
+  piece_classes = choices.map(list => Set.of(list.map(piece => Class.of(piece, scale))))
+  useful = pruning.useful_classes(piece_classes, goes_in_rows, offset)
   for at, factor in factors {
     invariant every row in rows { row.norm() == row_norm }
     invariant every column in columns { column.norm() == column_norm }
     invariant row_norm * column_norm == product_of(factors[..at])
 
     if goes_in_rows[at] {
-      rows = products(rows, pieces(factor, scale))
+      rows = products(rows, choices[at])
+      rows.retain(row => useful[at].has(Class.of(row, scale)))
       spec row_norm *= power(factor.base.value(), factor.exponent)
     } else {
-      columns = products(columns, pieces(factor, scale))
+      columns = products(columns, choices[at])
+      columns.retain(column => useful[at].has(Class.of(column, scale)))
       spec column_norm *= power(factor.base.value(), factor.exponent)
     }
   }
@@ -52,10 +60,11 @@ fn share_out(factors: [Power], scale: Scale) -> List<Bool> {
 
   // After those that have to go in the columns, the largest come first.
   order = List.filled_by(sizes.size, at => at).sorted_by(at => (is_free[at], -sizes[at]))
-  var goes_in_rows = List.filled(factors.size, false), row_count = 1, column_count = 1
+  var goes_in_rows = List.filled(factors.size, false), row_count = nat(1), column_count = nat(1)
   for at in order {
-    goes_in_rows[at] = is_free[at] and row_count < column_count
-    if goes_in_rows[at] { row_count *= sizes[at] } else { column_count *= sizes[at] }
+    goes_in_rows[at] = is_free[at] and is_less(row_count, column_count)
+    edit count = if goes_in_rows[at] { row_count } else { column_count }
+    count = count.mul(nat(sizes[at]))
   }
 
   goes_in_rows

@@ -23,10 +23,7 @@ pub fn count_landings(factors: [Power], offset: Offset) -> Nat {
 
 fn Tally.of_unit_circle(scale: Scale) -> Tally {
   var tally = Tally {}
-  for (x, y) in [(1, 0), (0, 1), (-1, 0), (0, -1)] {
-    tally.add(Class.of(Gaussian(x, y), scale), nat(1))
-  }
-
+  for unit in classes.units(scale) { tally.add(unit, nat(1)) }
   tally
 }
 
