@@ -46,22 +46,30 @@ pub fn Audit.accepts(edit self, points: Packed) -> Bool {
   claim if result { @accepted == old @accepted + points.values() }
   claim @circle() == (old self).circle() and @offset == old @offset
 
-  var norm = words.zeros(@squared_radius.size)
+  // The audit's fields aren't written in the loop, since they may share a cache line with the
+  // sweep's, which another core is reading.
+  var norm = words.zeros(@squared_radius.size), last_y = copy @last_y, count = @count
+  spec var accepted = @accepted
   for at in 0..points.count {
-    invariant @accepted == old @accepted + points.values()[..at]
+    invariant accepted == @accepted + points.values()[..at] and count == accepted.size
+    invariant climb(accepted, @circle()) and all_land(accepted, @offset)
+    invariant last_y.size == @last_y.size
+      and (count == 0 or accepted[count - 1].y == limbs_value(last_y))
 
     (x, y) = (points.x(at), points.y(at))
     set_norm(edit norm, x, y)
     proof words.equal_values_have_equal_words(norm, @squared_radius)
     if norm != @squared_radius { return false }
     if words.is_zero(x) { return false }  // That's the next quadrant's first point.
-    if @count > 0 and not words.is_less(@last_y, y) { return false }
+    if count > 0 and not words.is_less(last_y, y) { return false }
     if not ends_on_grid(x, y, @offset) { return false }
-    @last_y.copy_from(y)
-    @count += 1
-    @accepted = proof_only(@accepted + [points.value_at(at)])
+    last_y.copy_from(y)
+    count += 1
+    spec accepted = accepted + [points.value_at(at)]
   }
 
+  (@last_y, @count) = (last_y, count)
+  @accepted = proof_only(accepted)
   true
 }
 

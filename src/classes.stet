@@ -14,6 +14,7 @@ fn Class.reduced(x: Int, y: Int, scale: Scale) -> Class {
 }
 
 pub fn Class.of(z: Gaussian, scale: Scale) -> Class {
+  if scale == 1 { return Class { x: 0, y: 0 } }  // This saves a whole center two long divisions.
   Class.reduced(remainder(z.x, scale), remainder(z.y, scale), scale)
 }
 
