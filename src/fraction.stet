@@ -1,5 +1,5 @@
 // Squared radii that needn't be whole, such as 5^2 * 13 / 4.
-import big { Nat }
+import big { Nat, power }
 import ./naturals { exact_quotient, is_one, nat }
 import ./product { Power, product_of }
 
@@ -35,18 +35,54 @@ pub fn Fraction.in_lowest_terms(self) -> Fraction {
   claim result.equals(self)
 
   var reduced = Fraction { numerator: [], denominator: @denominator }
-  for term in @numerator {
-    var left = term.exponent
-    while left > 0 { left -= reduced.multiply_by_some(term.base, left) }
+  for at, term in @numerator {
+    invariant reduced.top() * @bottom() == product_of(@numerator[..at]) * reduced.bottom()
+
+    spec before = reduced
+    reduced.multiply_by(term)
+    proof ratios_chain(product_of(@numerator[..at]), @bottom(), before, term.value(), reduced)
   }
 
   Fraction { ..reduced, numerator: product.without_ones(reduced.numerator) }
+}
+
+spec fn Fraction.is_multiple(self, of: Fraction, times: Int) -> Bool {
+  @top() * of.bottom() == of.top() * times * @bottom()
+}
+
+proof fn ratios_chain(top: Int, bottom: Int, before: Fraction, times: Int, after: Fraction) {
+  require before.top() * bottom == top * before.bottom(), after.is_multiple(before, times)
+  claim after.top() * bottom == top * times * after.bottom()
+
+  prove after.top() * bottom * before.bottom() == top * times * after.bottom() * before.bottom()
+}
+
+fn Fraction.multiply_by(edit self, term: Power) {
+  claim @is_multiple(old self, term.value())
+
+  var done = 0
+  while done < term.exponent {
+    invariant 0 <= done <= term.exponent and @is_multiple(old self, power(term.base.value(), done))
+
+    spec before = self
+    copies = @multiply_by_some(term.base, term.exponent - done)
+    proof ratios_chain(
+      (old self).top() * power(term.base.value(), done),
+      (old self).bottom(),
+      before,
+      power(term.base.value(), copies),
+      self,
+    )
+    proof big.exponents_add(term.base.value(), done, copies)
+    done += copies
+  }
 }
 
 // Multiplies by up to `most` copies of the base, for as long as each cancels as much as the first.
 // Returns how many that was.
 fn Fraction.multiply_by_some(edit self, base: Nat, most: Int) -> Int {
   require most > 0
+  claim 0 <= result <= most and @is_multiple(old self, power(base.value(), result))
 
   shared = base.gcd(@denominator)
   if is_one(shared) {
@@ -56,11 +92,15 @@ fn Fraction.multiply_by_some(edit self, base: Nat, most: Int) -> Int {
 
   var copies = 0
   while copies < most and exact_quotient(@denominator, shared) is some(smaller) {
+    invariant 0 <= copies <= most and @numerator == old @numerator
+    invariant @bottom() * power(shared.value(), copies) == (old self).bottom()
+
     @denominator = smaller
     copies += 1
   }
 
   rest = exact_quotient(base, shared) else panic("a common divisor leaves a remainder")
+  proof product.power_of_product(shared.value(), rest.value(), copies)
   @numerator.push(Power { base: rest, exponent: copies })
   copies
 }

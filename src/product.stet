@@ -25,6 +25,10 @@ pub spec fn is_rising(powers: [Power]) -> Bool {
 
 pub proof fn power_of_one(exponent: Int) { claim big.power(1, exponent) == 1 }
 
+pub proof fn power_of_product(a: Int, b: Int, exponent: Int) {
+  claim big.power(a * b, exponent) == big.power(a, exponent) * big.power(b, exponent)
+}
+
 pub proof fn product_of_joined(left: [Power], right: [Power]) {
   claim product_of(left + right) == product_of(left) * product_of(right)
 }

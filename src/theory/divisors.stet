@@ -37,7 +37,7 @@ proof fn divides_product(divisor: Int, a: Int, b: Int) {
   claim divides(divisor, a * b)
 }
 
-proof fn divides_in_turn(a: Int, b: Int, c: Int) {
+internal proof fn divides_in_turn(a: Int, b: Int, c: Int) {
   require divides(a, b), divides(b, c)
   claim divides(a, c)
 }

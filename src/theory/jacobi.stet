@@ -79,24 +79,24 @@ spec fn count_before(prime: Int, n: Int) -> Int {
   if divides(prime, n) { count_on(quotient(n, prime)) } else { 0 }
 }
 
-spec fn is_scaled(point: Point, scale: Int) -> Bool {
+internal spec fn is_scaled(point: Point, scale: Int) -> Bool {
   divides(scale, point.x) and divides(scale, point.y)
 }
 
-spec fn is_multiple(point: Point, z: Point) -> Bool {
+internal spec fn is_multiple(point: Point, z: Point) -> Bool {
   opaque
 
   is_scaled(z.conjugate().times(point), z.norm())
 }
 
-spec fn divided(point: Point, z: Point) -> Point {
+internal spec fn divided(point: Point, z: Point) -> Point {
   opaque
 
   scaled = z.conjugate().times(point)
   Point { x: quotient(scaled.x, z.norm()), y: quotient(scaled.y, z.norm()) }
 }
 
-proof fn division_undoes_product(z: Point, point: Point) {
+internal proof fn division_undoes_product(z: Point, point: Point) {
   require z.norm() > 0
   claim is_multiple(z.times(point), z) and divided(z.times(point), z) == point
 
@@ -105,7 +105,7 @@ proof fn division_undoes_product(z: Point, point: Point) {
   divides_multiple(z.norm(), point.y, scaled.y)
 }
 
-proof fn product_undoes_division(z: Point, point: Point, n: Int) {
+internal proof fn product_undoes_division(z: Point, point: Point, n: Int) {
   require is_multiple(point, z), point.norm() == z.norm() * n
   claim z.times(divided(point, z)) == point and divided(point, z).norm() == n
 
@@ -157,12 +157,12 @@ proof fn count_of_scaled(scale: Int, n: Int) {
   }
 }
 
-proof fn scaling_keeps_divisors(divisor: Int, n: Int, scale: Int) {
+internal proof fn scaling_keeps_divisors(divisor: Int, n: Int, scale: Int) {
   require divisor > 0, scale > 0
   claim divides(scale * divisor, scale * n) == divides(divisor, n)
 }
 
-proof fn scale_divides_twice(point: Point, scale: Int, n: Int) {
+internal proof fn scale_divides_twice(point: Point, scale: Int, n: Int) {
   require is_scaled(point, scale), point.norm() == scale * n
   claim divides(scale, n)
 
@@ -170,7 +170,7 @@ proof fn scale_divides_twice(point: Point, scale: Int, n: Int) {
   prove scale * n == scale * (scale * inner.norm())
 }
 
-proof fn diagonal_divides(point: Point) {
+internal proof fn diagonal_divides(point: Point) {
   require point.norm() % 2 == 0
   claim is_multiple(point, Point { x: 1, y: 1 })
 
@@ -179,7 +179,7 @@ proof fn diagonal_divides(point: Point) {
 
 // One of a split prime's two pieces divides each point whose norm the prime divides. Both do just
 // if the prime itself does.
-proof fn a_piece_divides(z: Point, point: Point, prime: Int) {
+internal proof fn a_piece_divides(z: Point, point: Point, prime: Int) {
   require is_prime(prime), prime > 2, z.norm() == prime, divides(prime, point.norm())
   claim is_multiple(point, z) or is_multiple(point, z.conjugate())
   claim (is_multiple(point, z) and is_multiple(point, z.conjugate())) == is_scaled(point, prime)
@@ -220,7 +220,7 @@ proof fn y_follows_x(prime: Int, point: Point, n: Int) {
   if divides(prime, point.x) { divisors.prime_divides_a_factor(prime, point.y, point.y) }
 }
 
-proof fn product_is_scaled(z: Point, point: Point, scale: Int) {
+internal proof fn product_is_scaled(z: Point, point: Point, scale: Int) {
   require is_scaled(point, scale)
   claim is_scaled(z.times(point), scale)
 }

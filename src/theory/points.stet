@@ -15,6 +15,12 @@ pub spec fn Point.times(self, other: Point) -> Point {
   Point { x: @x * other.x - @y * other.y, y: @x * other.y + @y * other.x }
 }
 
+pub spec fn Point.power(self, exponent: Int) -> Point {
+  decreases exponent
+
+  if exponent <= 0 { Point { x: 1, y: 0 } } else { @times(@power(exponent - 1)) }
+}
+
 // Every point of a circle, found by trying all those of a square around it.
 pub spec fn points_on(n: Int) -> List<Point> {
   opaque
