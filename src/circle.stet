@@ -112,7 +112,8 @@ pub fn Circle.of(squared_radius: [Power]) -> Circle {
   }
 
   claim if succeeds and result is :factored(factors) {
-    every factor in factors { factor.base.value() % 4 != 3 or factor.exponent % 2 == 0 }
+    is_rising(factors)
+      and every factor in factors { factor.base.value() % 4 != 3 or factor.exponent % 2 == 0 }
   }
 
   // The count that's predicted is the number of whole points that the circle really has.

@@ -2,8 +2,11 @@
 // x + yi is also the point (x, y), and its norm x² + y² is the squared radius of the circle that
 // it's on. Multiplying two of them multiplies their norms and adds their angles.
 import big { Integer, Nat, power }
+import ./theory/points { Point }
 
 pub data Gaussian { x: Integer, y: Integer }
+
+pub spec fn Gaussian.point(self) -> Point { Point { x: @x.value(), y: @y.value() } }
 
 pub spec fn Gaussian.norm(self) -> Int { @x.value() * @x.value() + @y.value() * @y.value() }
 

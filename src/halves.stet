@@ -54,11 +54,11 @@ fn shrink(circle: Circle, spot: Spot, center: Center) -> Placed {
   denominator = nat(spot.denominator)
   match circle {
     :origin => Placed.of_radius_zero(center)
-    :empty(obstacle, numerator) => Placed {
-      squared_radius: Fraction { numerator, denominator },
+    :empty(obstacle, numerator) => Placed.empty(
+      Fraction { numerator, denominator },
       center,
-      points: :empty(:obstacle(obstacle.base, obstacle.exponent)),
-    }
+      :obstacle(obstacle.base, obstacle.exponent),
+    )
     :factored(numerator) => Placed.of_primes(Fraction { numerator, denominator }, center)
   }
 }

@@ -1,4 +1,6 @@
 // A circle around any center, whose squared radius may be a fraction.
+part proofs/placed
+
 import big { Nat }
 import ./center { Center, Offset, Scale }
 import ./circle { Circle, are_prime }
@@ -6,14 +8,24 @@ import ./factoring { divide_out }
 import ./fraction { Fraction }
 import ./naturals { exact_quotient, is_one, modulo, nat }
 import ./primes { seems_prime }
-import ./product { Power, product_of }
+import ./product { Power, is_rising, product_of }
 import ./tally
-import ./theory/divisors { exponent_in, is_prime }
-import ./theory/spokes { count_around }
+import ./theory/divisors { divides, exponent_in, is_prime }
+import ./theory/jacobi
+import ./theory/obstacles
+import ./theory/spokes { count_around, is_spoke_norm, spoke_norm }
 
 // The squared radius is in lowest terms. Its numerator is a product of primes, in order, unless
 // it's 0 or a prime rules points out.
-pub data Placed { squared_radius: Fraction, center: Center, points: Points }
+pub type Placed {
+  pub readonly squared_radius: Fraction,
+  pub readonly center: Center,
+  pub readonly points: Points,
+}
+  claim if @points is :center_alone { @squared_radius.top() == 0 and @center.offset.is_whole() }
+  claim if @points is :spokes(_, factors) {
+    is_spoke_norm(product_of(factors), @squared_radius, @center.offset)
+  }
 
 pub type Points =
   | empty(Reason)
@@ -69,29 +81,54 @@ pub fn Placed.of(n: Fraction, center: Center) -> Placed {
 
   reduced = n.in_lowest_terms()
   denominator = reduced.denominator
+  proof spokes.equal_radii_have_one_count(reduced, n, center.offset)
 
   // Both sides are factored together, so that a hard one can't hide an obstacle in the other.
-  match Circle.of(reduced.numerator + [Power { base: denominator, exponent: 1 }]) {
-    :origin => Placed.of_radius_zero(center)
-    :empty(obstacle, _) => Placed {
-      squared_radius: reduced,
-      center,
-      points: :empty(with_sign(obstacle, denominator)),
+  both_sides = reduced.numerator + [Power { base: denominator, exponent: 1 }]
+  prove product_of(both_sides) == reduced.top() * reduced.bottom()
+  match Circle.of(both_sides) {
+    :origin => {
+      point = Placed.of_radius_zero(center)
+      proof spokes.equal_radii_have_one_count(point.squared_radius, n, center.offset)
+      point
     }
-    :factored(factors) =>
-      Placed.of_primes(Fraction { numerator: without(factors, denominator), denominator }, center)
+    :empty(obstacle, _) => {
+      proof obstacle_rules_out(obstacle.base.value(), reduced, n, center.offset)
+      Placed.empty(reduced, center, with_sign(obstacle, denominator))
+    }
+    :factored(factors) => {
+      factored = Fraction { numerator: without(factors, denominator), denominator }
+      prove factored.top() == reduced.top() > 0
+      proof spokes.equal_radii_have_one_count(factored, n, center.offset)
+      Placed.of_primes(factored, center)
+    }
   }
 }
 
 // The denominator's copies of the prime were added to its exponent, and should have been taken off.
 fn with_sign(obstacle: Power, take denominator: Nat) -> Reason {
-  :obstacle(obstacle.base, obstacle.exponent - 2 * divide_out(edit denominator, obstacle.base))
+  claim result is :obstacle(prime, exponent)
+    and prime == obstacle.base
+    and exponent == obstacle.exponent - 2 * exponent_in((old denominator).value(), prime.value())
+
+  copies = divide_out(edit denominator, obstacle.base)
+  proof divisors.exponent_is_unique(obstacle.base.value(), copies, denominator.value())
+  :obstacle(obstacle.base, obstacle.exponent - 2 * copies)
 }
 
 // Takes the denominator's primes out of those of both sides.
 fn without(factors: [Power], denominator: Nat) -> List<Power> {
+  claim product_of(result) * denominator.value() == product_of(factors)
+  claim none_divides(result, denominator.value()) and every factor in result { factors.has(factor) }
+  claim if is_rising(factors) { is_rising(result) }
+
   var above = List<Power>(), below = List<Power>()
-  for factor in factors {
+  for at, factor in factors {
+    invariant product_of(above) * product_of(below) == product_of(factors[..at])
+    invariant none_divides(above, denominator.value())
+      and every kept in above { factors[..at].has(kept) }
+    invariant if is_rising(factors) { is_rising(above) }
+
     if modulo(denominator, factor.base).is_zero() { below.push(factor) } else { above.push(factor) }
   }
 
@@ -99,7 +136,19 @@ fn without(factors: [Power], denominator: Nat) -> List<Power> {
   above
 }
 
+pub fn Placed.empty(n: Fraction, center: Center, reason: Reason) -> Placed {
+  Placed { squared_radius: n, center, points: :empty(reason) }
+}
+
 pub fn Placed.of_radius_zero(center: Center) -> Placed {
+  claim result.squared_radius.top() == 0 and result.center == center
+  claim result.has_tested_primes() and result.points is not :empty(:obstacle(_, _))
+  claim result.predicted_count()
+      == Int(center.offset.is_whole())
+      == count_around(result.squared_radius, center.offset) by {
+    count_of_radius_zero(result.squared_radius, center.offset)
+  }
+
   Placed {
     squared_radius: Fraction {
       numerator: [Power { base: nat(0), exponent: 1 }],
@@ -110,30 +159,69 @@ pub fn Placed.of_radius_zero(center: Center) -> Placed {
   }
 }
 
-// The numerator is a product of primes, in order, of which none rules points out.
-pub fn Placed.of_primes(n: Fraction, center: Center) -> Placed {
-  Placed { squared_radius: n, center, points: find_spokes(n, center.offset) }
+pub spec fn none_divides(factors: [Power], n: Int) -> Bool {
+  every factor in factors { not divides(factor.base.value(), n) }
 }
 
-fn find_spokes(n: Fraction, offset: Offset) -> Points {
+// These are primes, in order, of which none rules points out.
+pub spec fn allow_points(factors: [Power]) -> Bool {
+  is_rising(factors)
+    and are_prime(factors)
+    and every factor in factors { factor.base.value() % 4 != 3 or factor.exponent % 2 == 0 }
+}
+
+pub fn Placed.of_primes(n: Fraction, center: Center) -> Placed {
+  claim result.squared_radius == n and result.center == center
+  claim result.points is not :empty(:obstacle(_, _))
+  claim if allow_points(n.numerator) and none_divides(n.numerator, n.bottom()) {
+    result.predicted_count() == count_around(n, center.offset)
+  }
+
   // A spoke's squared length is n times the scale squared, and it has to be whole.
-  stretch =
-    exact_quotient(nat(offset.scale * offset.scale), n.denominator) else return :empty(:misses_grid)
-  factors = n.numerator + factor_stretch(stretch, offset.scale)
+  offset = center.offset
+  stretch = exact_quotient(nat(offset.scale * offset.scale), n.denominator) else {
+    proof denominator_divides_area(n, offset)
+    return Placed.empty(n, center, :misses_grid)
+  }
+
+  extra = factor_stretch(stretch, offset.scale)
+  proof product.product_of_joined(n.numerator, extra)
+  factors = n.numerator + extra
+  proof spokes.count_by_norm(product_of(factors), n, offset)
   count = if offset.is_whole() {
+    prove factors == n.numerator
+    proof spokes.every_spoke_lands_from_the_grid(n.top(), offset)
+    prove if allow_points(factors) {
+      count_around(n, offset) == 4 * circle.choices_in(factors)
+    } by {
+      circle.prediction_is_right(factors)
+    }
+
     Circle.factored(factors).point_count()
   } else {
+    prove if allow_points(n.numerator) { tally.can_tally(factors, offset) }
     tally.count_landings(factors, offset)
   }
 
-  if count.is_zero() { :empty(:misses_grid) } else { :spokes(count, factors) }
+  if count.is_zero() { return Placed.empty(n, center, :misses_grid) }
+  Placed { squared_radius: n, center, points: :spokes(count, factors) }
 }
 
 // Factors a number that has no primes but the scale's. They aren't merged with the numerator's,
 // whose exponents may be at their limit already.
 fn factor_stretch(take stretch: Nat, scale: Scale) -> List<Power> {
+  claim product_of(result) == (old stretch).value()
+  claim every factor in result {
+    is_prime(factor.base.value()) and divides(factor.base.value(), scale)
+  }
+
   var factors = List<Power>()
   for prime in primes.small_primes.list {
+    invariant product_of(factors) * stretch.value() == (old stretch).value()
+    invariant every factor in factors {
+      is_prime(factor.base.value()) and divides(factor.base.value(), scale)
+    }
+
     if prime > scale { break }
     if scale % prime != 0 { continue }
     exponent = divide_out(edit stretch, nat(prime))

@@ -94,7 +94,15 @@ pub inline fn remainder(a: [u64], modulus: u64) -> u64 {
   claim result == limbs_value(a) % modulus
 
   var rest = u64(0)
-  for word in reverse a { rest = rest.div_wide(word, modulus).1 }
+  spec var quotient = 0
+  for at, word in reverse a {
+    invariant rest < modulus and quotient * modulus + rest == limbs_value(a[at..])
+
+    division = rest.div_wide(word, modulus)
+    spec quotient = quotient * (1 << 64) + division.0
+    rest = division.1
+  }
+
   rest
 }
 

@@ -7,7 +7,7 @@ import ./divisors { divides, divides_multiple, is_prime, quotient }
 import ./jacobi { divided, is_multiple, is_scaled }
 import ./obstacles
 import ./points { Point, is_on_its_circle, points_on }
-import ./spokes { lands }
+import ./spokes { landings_on, lands }
 
 pub spec fn lands_after(m: Point, spoke: Point, offset: Offset) -> Bool {
   opaque
@@ -60,6 +60,27 @@ pub proof fn congruent_multipliers_hit_alike(n: Int, m: Point, a: Point, b: Poin
     multipliers_join(m, a, spoke, offset)
     multipliers_join(m, b, spoke, offset)
   }
+}
+
+pub proof fn landings_are_hits(n: Int, offset: Offset) {
+  claim landings_on(n, offset) == hits(n, real(1), offset)
+
+  count_same(
+    points_on(n),
+    spoke => lands(spoke, offset),
+    spoke => lands_after(real(1), spoke, offset),
+  )
+}
+
+pub proof fn hits_on_unit_circle(m: Point, offset: Offset) {
+  claim hits(1, m, offset) == points.units().count(unit => lands_after(m, unit, offset))
+
+  listed = points.units().filter(unit => lands_after(m, unit, offset))
+  all = points_on(1).filter(unit => lands_after(m, unit, offset))
+  prove every unit in points.units() { points_on(1).has(unit) } by { is_on_its_circle(unit) }
+  prove every unit in points_on(1) { points.units().has(unit) }
+  pigeonhole(listed, unit => unit, all)
+  pigeonhole(all, unit => unit, listed)
 }
 
 proof fn hits_of_multiples(z: Point, n: Int, m: Point, offset: Offset) {

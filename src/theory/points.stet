@@ -15,6 +15,10 @@ pub spec fn Point.times(self, other: Point) -> Point {
   Point { x: @x * other.x - @y * other.y, y: @x * other.y + @y * other.x }
 }
 
+pub spec fn units() -> List<Point> {
+  [Point { x: 1, y: 0 }, Point { x: 0, y: 1 }, Point { x: -1, y: 0 }, Point { x: 0, y: -1 }]
+}
+
 pub spec fn Point.power(self, exponent: Int) -> Point {
   decreases exponent
 

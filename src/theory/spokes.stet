@@ -158,3 +158,14 @@ pub proof fn every_spoke_lands_from_the_grid(norm: Int, offset: Offset) {
   require offset.scale == 1
   claim landings_on(norm, offset) == points.count_on(norm)
 }
+
+pub proof fn empty_spoke_lands_from_the_grid(offset: Offset) {
+  claim landings_on(0, offset) == Int(offset.scale == 1)
+
+  zero = Point { x: 0, y: 0 }
+  prove points_on(0) == [zero]
+  prove lands(zero, offset) == (offset.x == 0 and offset.y == 0)
+  prove if offset.x == 0 and offset.y == 0 {
+    offset.x.gcd(offset.y).gcd(offset.scale) % offset.scale == 0
+  }
+}
