@@ -5,15 +5,19 @@ import big { Integer, Nat }
 import io
 import parallel
 import ./audit { Audit }
-import ./center { Center, Scale, origin }
+import ./center { Center, Offset, Scale, origin }
 import ./fraction { Fraction }
 import ./placed { Placed, Reason }
 import ./product { Power, product_of }
 import ./sweep { Packed, Sweep }
 import ./tables { Tables }
 import ./theory/angles { go_around, has_smaller_angle, quadrant_of, turn, turn_all }
+import ./theory/congruence { divides_sum }
+import ./theory/divisors { divides, quotient }
 import ./theory/points { Point }
-import ./theory/spokes { all_land, count_around, end_of, is_on, is_spoke_norm, spoke_to }
+import ./theory/spokes {
+  all_land, count_around, end_of, has_all, is_on, is_spoke_norm, lands, spoke_to,
+}
 import ./words { DecimalWriter }
 
 pub type Refusal = no_points(Reason) | too_large
@@ -43,6 +47,15 @@ spec fn end_lines(spokes: [Point], center: Center) -> List<u8> {
   spokes.flat_map(spoke => line_of(end_of(spoke, center)))
 }
 
+// The points are all on the circle, and each has a greater angle than every one before it.
+spec fn go_around_center(points: [Point], n: Fraction, center: Center) -> Bool {
+  every j, point in points {
+    is_on(point, n, center) and every i in 0..j {
+      has_smaller_angle(spoke_to(points[i], center), spoke_to(point, center))
+    }
+  }
+}
+
 pub spec data Listing { points: List<Point> }
 
 // The text is a line for each of `count` different points of the circle, in order of angle around
@@ -52,16 +65,26 @@ pub spec fn is_listing(text: [u8]?, n: Fraction, center: Center, count: Int) -> 
 
   any listing: Listing {
     text == lines_of(listing.points)
-      and (every j, point in listing.points {
-        is_on(point, n, center) and every i in 0..j {
-          has_smaller_angle(spoke_to(listing.points[i], center), spoke_to(point, center))
-        }
-      })
+      and go_around_center(listing.points, n, center)
       and listing.points.all_distinct(point => point)
       and listing.points.size == count
-      and if count == count_around(n, center.offset) {
-        every point: Point { not is_on(point, n, center) or listing.points.has(point) }
-      }
+      and if count == count_around(n, center.offset) { has_all(listing.points, n, center) }
+  }
+}
+
+pub proof fn equal_radii_have_one_listing(
+  text: [u8]?,
+  a: Fraction,
+  b: Fraction,
+  center: Center,
+  count: Int,
+) {
+  require a.equals(b), is_listing(text, a, center, count)
+  claim is_listing(text, b, center, count)
+
+  spokes.equal_radii_have_one_count(a, b, center.offset)
+  prove every point: Point { is_on(point, a, center) == is_on(point, b, center) } by {
+    spokes.equal_radii_have_one_norm(spoke_to(point, center).norm(), a, b, center.offset)
   }
 }
 
@@ -77,18 +100,27 @@ pub fn print_points(circle: Placed) {
   }
 
   match circle.points {
-    :center_alone => io.write_stdout("{circle.center.corner.x} {circle.center.corner.y}\n")
+    :center_alone => {
+      io.write_stdout("{circle.center.corner.x} {circle.center.corner.y}\n")
+      proof center_makes_listing(circle.squared_radius, circle.center)
+    }
     :empty(reason) => fail Refusal.no_points(reason)
     :spokes(predicted, factors) => {
       count = predicted.to_integer().to_int() else fail Refusal.too_large
       if max(count, product.rough_bit_length(factors)) > Size.max_items() { fail Refusal.too_large }
-      print_quadrants(factors, circle.center, count)
+      print_quadrants(circle, factors, count)
     }
   }
 }
 
 // For each quadrant, the grid is turned so that it's the first, which is the one that can be swept.
-fn print_quadrants(factors: [Power], center: Center, count: Int) {
+fn print_quadrants(circle: Placed, factors: [Power], count: Int) {
+  proved require is_spoke_norm(product_of(factors), circle.squared_radius, circle.center.offset)
+  claim if succeeds {
+    is_listing(io.printed(), circle.squared_radius, circle.center, count)
+  }
+
+  center = circle.center
   squared_radius = product.multiply_out(factors)
   var offset = center.offset, printed_count = 0
   var sweep = Sweep(Tables(factors, offset), squared_radius, offset.scale)
@@ -98,6 +130,7 @@ fn print_quadrants(factors: [Power], center: Center, count: Int) {
     invariant io.printed() == end_lines(listed, center) and listed.size == printed_count
     invariant go_around(listed, product_of(factors)) and all_land(listed, center.offset)
     invariant every point in listed { quadrant_of(point) < turns }
+    invariant is_turned_back(offset, center.offset, turns)
 
     var audit = Audit(squared_radius, offset, sweep.width())
     sweep.restart(offset)
@@ -105,7 +138,7 @@ fn print_quadrants(factors: [Power], center: Center, count: Int) {
     while points.count > 0 {
       invariant io.printed()
         == end_lines(listed, center) + end_lines(turn_all(audit.accepted, turns), center)
-      invariant audit.circle() == product_of(factors)
+      invariant audit.circle() == product_of(factors) and audit.offset == offset
 
       proof lines_join(audit.accepted, points.values(), turns, center)
 
@@ -120,19 +153,22 @@ fn print_quadrants(factors: [Power], center: Center, count: Int) {
     }
 
     printed_count += audit.count
+    proof turned_spokes_land(audit.accepted, offset, center.offset, turns)
     offset = offset.turned_back()
+    proof one_more_turn(audit.offset, offset, center.offset, turns)
     proof angles.next_quadrant_follows(listed, audit.accepted, turns, product_of(factors))
     spec listed = listed + turn_all(audit.accepted, turns)
   }
 
   if printed_count != count { panic("the points don't match the predicted count") }
+  proof spokes_make_listing(listed, product_of(factors), circle.squared_radius, center)
 }
 
 fn checked_text(points: Packed, quadrant: Quadrant, center: Center, edit audit: Audit) -> List<u8> {
   // The text has just the points that the audit accepted, turned into their quadrant.
   claim result == end_lines(turn_all(points.values(), Int(quadrant)), center)
   claim audit.accepted == (old audit).accepted + points.values()
-  claim audit.circle() == (old audit).circle()
+  claim audit.circle() == (old audit).circle() and audit.offset == (old audit).offset
 
   (parts, is_right) = parallel.both_complete(
     () => parallel.filled_by(parts_in_batch, part => format_part(points, part, quadrant, center)),
@@ -168,6 +204,8 @@ fn format_part(points: Packed, part: Int, quadrant: Quadrant, center: Center) ->
   start = points.count * part / parts_in_batch
   for at in start..points.count * (part + 1) / parts_in_batch {
     if is_origin {
+      prove end_of(turn(points.value_at(at), Int(quadrant)), center)
+        == turn(points.value_at(at), Int(quadrant))
       format_point(points, at, quadrant, edit digits, edit text)
     } else {
       format_end(points, at, quadrant, center, edit text)
@@ -228,6 +266,8 @@ fn write_coordinate(
   scale: Scale,
   edit text: List<u8>,
 ) {
+  claim text == old text + signed_decimal(corner.value() + quotient(steps.value() + start, scale))
+
   division =
     steps.add_int(start).div_rem_truncated(Integer.from_int(scale)) else panic("a scale is zero")
   text.extend(corner.add(division.quotient).decimal())

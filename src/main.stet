@@ -78,7 +78,15 @@ fn list_points(n: Fraction, center: Center) {
     }
   }
 
-  listing.print_points(Placed.of(n, center))
+  found = Placed.of(n, center)
+  listing.print_points(found)
+  proof listing.equal_radii_have_one_listing(
+    io.printed(),
+    found.squared_radius,
+    n,
+    center,
+    found.predicted_count(),
+  )
 }
 
 fn count_points(n: Fraction, center: Center, shows_center: Bool) {

@@ -65,16 +65,3 @@ pub proof fn is_on_its_circle(point: Point) {
 
   square_has(point.norm(), point.norm() + 1, point)
 }
-
-// A list of different points on a circle has them all just if it's long enough.
-pub proof fn full_list_has_all(points: [Point], n: Int) {
-  require points.all_distinct(point => point), every point in points { point.norm() == n }
-  claim (points.size == count_on(n)) == every point in points_on(n) { points.has(point) }
-
-  prove every point in points { points_on(n).has(point) } by { is_on_its_circle(point) }
-
-  pigeonhole(points, point => point, points_on(n))
-  if every point in points_on(n) { points.has(point) } {
-    pigeonhole(points_on(n), point => point, points)
-  }
-}
