@@ -2,12 +2,21 @@
 //
 // Around such a center, each circle that has points is a shrunken copy of one around the origin.
 // Any odd squared radius there has such a copy, and the smallest ones are odd.
+part proofs/halves
+
 import ./center { Center, Offset }
 import ./circle { Circle }
 import ./fraction { Fraction }
 import ./naturals { nat }
 import ./placed { Placed }
-import ./smallest
+import ./primes { test_is_exact_on_words }
+import ./product
+import ./smallest { has_only_split_primes }
+import ./theory/divisors
+import ./theory/jacobi
+import ./theory/points { Point, count_on, is_on_its_circle, points_on }
+import ./theory/spokes { count_around, landings_on, lands, spoke_norm }
+import ./theory/trades
 
 pub type PointCount = Int where it >= 0
 
@@ -29,30 +38,117 @@ fn Spot.of(offset: Offset) -> Spot? {
   }
 }
 
+spec fn has_true_count(found: Placed, center: Center) -> Bool {
+  found.center == center
+    and found.predicted_count() == count_around(found.squared_radius, center.offset)
+}
+
 pub fn with_exactly(count: PointCount, center: Center) -> Placed {
-  spot = Spot.of(center.offset) else fail Refusal.not_halves
-  impossible = Refusal.impossible(count, center, spot)
-  if spot != :grid_point {
-    // The radius 0 has no points here, so no circle has just one.
-    if count == 0 { return Placed.of_radius_zero(center) }
-    if count == 1 { fail impossible }
+  claim if succeeds {
+    has_true_count(result, center) and result.predicted_count() == count
   }
 
-  circle = smallest.with_exactly(i128(count) * spot.thinning) else fail impossible
-  shrink(circle, spot, center)
+  // No smaller circle has that many. For no points at all, only whole squared radii compete.
+  claim if succeeds and test_is_exact_on_words() {
+    every n: Fraction {
+      if n.is_below(result.squared_radius) and (count > 0 or n.bottom() == 1) {
+        count_around(n, center.offset) != count
+      }
+    }
+  }
+
+  claim if fails Refusal.impossible(_, _, _) {
+    every n: Fraction { count_around(n, center.offset) != count }
+  }
+
+  spot = Spot.of(center.offset) else fail Refusal.not_halves
+  if count == 0 and spot != :grid_point { return Placed.of_radius_zero(center) }
+
+  // Only the radius 0 can have just one point, and it has none unless the center is whole.
+  found = if count == 1 and spot != :grid_point {
+    none
+  } else {
+    smallest.with_exactly(i128(count) * spot.thinning)
+  }
+
+  circle = found else {
+    prove every n: Fraction { count_around(n, center.offset) != count } by {
+      has_an_original(n, spot, center.offset)
+    }
+
+    fail Refusal.impossible(count, center, spot)
+  }
+
+  best = shrink(circle, spot, center)
+  prove every n: Fraction {
+    if test_is_exact_on_words()
+        and n.is_below(best.squared_radius)
+        and (count > 0 or n.bottom() == 1) {
+      count_around(n, center.offset) != count
+    }
+  } by {
+    rival_has_a_smaller_original(
+      n,
+      best.squared_radius,
+      circle.squared_radius(),
+      spot,
+      center.offset,
+    )
+    if count == 0 { copy_has_its_count(n, n.top(), spot, center.offset) }
+  }
+
+  best
 }
 
 pub fn with_at_least(count: PointCount, center: Center) -> Placed {
+  claim if succeeds {
+    has_true_count(result, center) and result.predicted_count() >= count
+  }
+
+  claim if succeeds {
+    every n: Fraction {
+      if n.is_below(result.squared_radius) { count_around(n, center.offset) < count }
+    }
+  }
+
   spot = Spot.of(center.offset) else fail Refusal.not_halves
   if count <= Int(spot == :grid_point) { return Placed.of_radius_zero(center) }
 
   // The radius isn't 0, so the origin's circle has at least four points.
-  shrink(smallest.with_at_least(max(i128(count) * spot.thinning, 4)), spot, center)
+  circle = smallest.with_at_least(max(i128(count) * spot.thinning, 4))
+  best = shrink(circle, spot, center)
+  prove every n: Fraction {
+    if n.is_below(best.squared_radius) { count_around(n, center.offset) < count }
+  } by {
+    has_an_original(n, spot, center.offset)
+    rival_has_a_smaller_original(
+      n,
+      best.squared_radius,
+      circle.squared_radius(),
+      spot,
+      center.offset,
+    )
+  }
+
+  best
+}
+
+spec fn is_copy(n: Fraction, original: Int, spot: Spot) -> Bool {
+  n.top() * spot.denominator == original * n.bottom()
 }
 
 fn shrink(circle: Circle, spot: Spot, center: Center) -> Placed {
+  proved require Spot.of(center.offset) == spot,
+    circle.predicted_count() == count_on(circle.squared_radius())
+  proved require has_only_split_primes(circle)
+    or (spot == :grid_point and circle is not :factored(_))
+  claim is_copy(result.squared_radius, circle.squared_radius(), spot)
+  claim has_true_count(result, center)
+    and result.predicted_count() * spot.thinning == circle.predicted_count()
+
+  proof split_primes_are_odd(circle, spot)
   denominator = nat(spot.denominator)
-  match circle {
+  shrunken = match circle {
     :origin => Placed.of_radius_zero(center)
     :empty(obstacle, numerator) => Placed.empty(
       Fraction { numerator, denominator },
@@ -61,4 +157,7 @@ fn shrink(circle: Circle, spot: Spot, center: Center) -> Placed {
     )
     :factored(numerator) => Placed.of_primes(Fraction { numerator, denominator }, center)
   }
+
+  proof copy_has_its_count(shrunken.squared_radius, circle.squared_radius(), spot, center.offset)
+  shrunken
 }

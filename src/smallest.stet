@@ -30,6 +30,12 @@ fn SplitPrimes.of(table: PrimeTable) -> SplitPrimes {
 // A count below 2^64 can't use all of these.
 const split_primes = SplitPrimes.of(PrimeTable.below(Int(5).pow(5)))
 
+pub spec fn has_only_split_primes(found: Circle) -> Bool {
+  found is :factored(factors)
+    and is_rising(factors)
+    and every factor in factors { trades.is_split(factor.base.value()) }
+}
+
 // Returns none if no circle has that many points.
 pub fn with_exactly(count: PointCount) -> Circle? {
   claim if succeeds { (result is none) == (count != 1 and count % 4 != 0) }
@@ -44,6 +50,10 @@ pub fn with_exactly(count: PointCount) -> Circle? {
 
   claim if succeeds and result is some(found) and test_is_exact_on_words() {
     every smaller in 0..found.squared_radius() { count_on(smaller) != count }
+  }
+
+  claim if succeeds and result is some(found) {
+    if count > 1 { has_only_split_primes(found) } else { found is not :factored(_) }
   }
 
   proof counts_of_tiny_circles()
@@ -217,6 +227,7 @@ pub fn with_at_least(count: PointCount) -> Circle {
   // The circle has enough points, and no smaller one has.
   claim count_on(result.squared_radius()) == result.predicted_count() >= count
   claim every smaller in 0..result.squared_radius() { count_on(smaller) < count }
+  claim if count > 1 { has_only_split_primes(result) }
 
   proof counts_of_tiny_circles()
   if count <= 1 { return :origin }

@@ -34,7 +34,7 @@ pub proof fn count_on_origin() { claim count_on(0) == 1 }
 pub proof fn count_on_unit_circle() { claim count_on(1) == 4 }
 
 // What one more copy of a prime does to a count.
-proof fn count_after_prime(prime: Int, n: Int) {
+pub proof fn count_after_prime(prime: Int, n: Int) {
   require is_prime(prime)
   claim count_on(prime * n)
     == if prime % 4 == 1 {
@@ -75,7 +75,7 @@ proof fn count_after_prime(prime: Int, n: Int) {
   }
 }
 
-spec fn count_before(prime: Int, n: Int) -> Int {
+pub spec fn count_before(prime: Int, n: Int) -> Int {
   if divides(prime, n) { count_on(quotient(n, prime)) } else { 0 }
 }
 
