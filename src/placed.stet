@@ -74,6 +74,13 @@ pub fn Placed.of(n: Fraction, center: Center) -> Placed {
       }
   }
 
+  // Prime or not, that power of it divides a whole squared radius.
+  claim if succeeds
+      and result.points is :empty(:obstacle(base, exponent))
+      and result.squared_radius.bottom() == 1 {
+    exponent > 0 and divides(big.power(base.value(), exponent), result.squared_radius.top())
+  }
+
   // The count that's predicted is the number of whole points that the circle really has.
   claim if succeeds and result.has_true_primes() {
     result.predicted_count() == count_around(n, center.offset)
