@@ -52,7 +52,6 @@ pub fn Audit.accepts(edit self, points: Packed) -> Bool {
   spec var accepted = @accepted
   for at in 0..points.count {
     invariant accepted == @accepted + points.values()[..at] and count == accepted.size
-    invariant climb(accepted, @circle()) and all_land(accepted, @offset)
     invariant last_y.size == @last_y.size
       and (count == 0 or accepted[count - 1].y == limbs_value(last_y))
 

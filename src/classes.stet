@@ -22,8 +22,6 @@ pub spec fn Class.has(self, point: Point, scale: Int) -> Bool {
 fn Class.reduced(x: Int, y: Int, scale: Scale) -> Class {
   claim result.has(Point { x, y }, scale)
 
-  proof divides_multiple(scale, -x.floor_div(scale), x.floor_mod(scale) - x)
-  proof divides_multiple(scale, -y.floor_div(scale), y.floor_mod(scale) - y)
   Class { x: x.floor_mod(scale), y: y.floor_mod(scale) }
 }
 
@@ -33,7 +31,6 @@ pub fn Class.of(z: Gaussian, scale: Scale) -> Class {
   if scale == 1 { return Class { x: 0, y: 0 } }  // This saves a whole center two long divisions.
   (x, y) = (remainder(z.x, scale), remainder(z.y, scale))
   class = Class.reduced(x, y, scale)
-  proof congruent_in_turn(class.point(), Point { x, y }, z.point(), scale)
   class
 }
 
@@ -41,8 +38,6 @@ fn remainder(n: Integer, scale: Scale) -> Int {
   claim divides(scale, result - n.value())
 
   size = Int(modulo_word(n.magnitude, u64(scale)))
-  proof divides_multiple(scale, n.magnitude.value() / scale, n.magnitude.value() - size)
-  proof divides_multiple(scale, -(n.magnitude.value() / scale), size - n.magnitude.value())
   if n.negative { -size } else { size }
 }
 

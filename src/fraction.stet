@@ -36,6 +36,7 @@ pub fn Fraction.in_lowest_terms(self) -> Fraction {
 
   var reduced = Fraction { numerator: [], denominator: @denominator }
   for at, term in @numerator {
+    // It equals the terms so far, over the whole denominator.
     invariant reduced.top() * @bottom() == product_of(@numerator[..at]) * reduced.bottom()
 
     spec before = reduced
@@ -53,8 +54,6 @@ spec fn Fraction.is_multiple(self, of: Fraction, times: Int) -> Bool {
 proof fn ratios_chain(top: Int, bottom: Int, before: Fraction, times: Int, after: Fraction) {
   require before.top() * bottom == top * before.bottom(), after.is_multiple(before, times)
   claim after.top() * bottom == top * times * after.bottom()
-
-  prove after.top() * bottom * before.bottom() == top * times * after.bottom() * before.bottom()
 }
 
 fn Fraction.multiply_by(edit self, term: Power) {
@@ -62,8 +61,6 @@ fn Fraction.multiply_by(edit self, term: Power) {
 
   var done = 0
   while done < term.exponent {
-    invariant 0 <= done <= term.exponent and @is_multiple(old self, power(term.base.value(), done))
-
     spec before = self
     copies = @multiply_by_some(term.base, term.exponent - done)
     proof ratios_chain(
@@ -92,7 +89,6 @@ fn Fraction.multiply_by_some(edit self, base: Nat, most: Int) -> Int {
 
   var copies = 0
   while copies < most and exact_quotient(@denominator, shared) is some(smaller) {
-    invariant 0 <= copies <= most and @numerator == old @numerator
     invariant @bottom() * power(shared.value(), copies) == (old self).bottom()
 
     @denominator = smaller

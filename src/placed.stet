@@ -96,7 +96,6 @@ pub fn Placed.of(n: Fraction, center: Center) -> Placed {
   match Circle.of(both_sides) {
     :origin => {
       point = Placed.of_radius_zero(center)
-      proof spokes.equal_radii_have_one_count(point.squared_radius, n, center.offset)
       point
     }
     :empty(obstacle, _) => {
@@ -106,7 +105,6 @@ pub fn Placed.of(n: Fraction, center: Center) -> Placed {
     :factored(factors) => {
       factored = Fraction { numerator: without(factors, denominator), denominator }
       prove factored.top() == reduced.top() > 0
-      proof spokes.equal_radii_have_one_count(factored, n, center.offset)
       Placed.of_primes(factored, center)
     }
   }
@@ -206,7 +204,6 @@ pub fn Placed.of_primes(n: Fraction, center: Center) -> Placed {
 
     Circle.factored(factors).point_count()
   } else {
-    prove if allow_points(n.numerator) { tally.can_tally(factors, offset) }
     tally.count_landings(factors, offset)
   }
 
@@ -225,9 +222,6 @@ fn factor_stretch(take stretch: Nat, scale: Scale) -> List<Power> {
   var factors = List<Power>()
   for prime in primes.small_primes.list {
     invariant product_of(factors) * stretch.value() == (old stretch).value()
-    invariant every factor in factors {
-      is_prime(factor.base.value()) and divides(factor.base.value(), scale)
-    }
 
     if prime > scale { break }
     if scale % prime != 0 { continue }

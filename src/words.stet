@@ -96,6 +96,7 @@ pub inline fn remainder(a: [u64], modulus: u64) -> u64 {
   var rest = u64(0)
   spec var quotient = 0
   for at, word in reverse a {
+    // The words from `at` up have been divided.
     invariant rest < modulus and quotient * modulus + rest == limbs_value(a[at..])
 
     division = rest.div_wide(word, modulus)

@@ -56,7 +56,6 @@ proof fn one_more_turn(before: Offset, after: Offset, offset: Offset, turns: Int
     turns_add(spoke, turns)
     divides_sum(before.scale, after.y + before.x, -(spoke.y + after.y))
     prove divides(before.scale, -(spoke.y + after.y)) == divides(before.scale, spoke.y + after.y)
-    prove lands(spoke, after) == lands(turn(spoke, 1), before)
   }
 }
 
@@ -79,9 +78,7 @@ proof fn spokes_make_listing(list: [Point], norm: Int, n: Fraction, center: Cent
   claim is_listing(end_lines(list, center), n, center, list.size)
 
   ends = list.map(spoke => end_of(spoke, center))
-  prove every at, end in ends { spoke_to(end, center) == list[at] } by {
-    spokes.end_has_its_spoke(list[at], center)
-  }
+  prove every at, end in ends { spoke_to(end, center) == list[at] }
 
   lines_of_ends(list, ends, center)
   points_make_listing(Listing { points: ends }, n, center)

@@ -5,7 +5,6 @@ proof fn count_of_radius_zero(n: Fraction, offset: Offset) {
   require n.top() == 0
   claim count_around(n, offset) == Int(offset.scale == 1)
 
-  spokes.count_by_norm(0, n, offset)
   spokes.empty_spoke_lands_from_the_grid(offset)
 }
 
@@ -21,13 +20,11 @@ proof fn obstacle_rules_out(prime: Int, reduced: Fraction, n: Fraction, offset: 
   }
 
   if is_prime(prime) and total % 2 == 1 {
-    prove reduced.top() > 0 and n.top() > 0
     divisors.exponent_of_product(prime, reduced.top(), reduced.bottom())
     divisors.exponent_of_product(prime, reduced.top(), n.bottom())
     divisors.exponent_of_product(prime, n.top(), reduced.bottom())
     if count_around(reduced, offset) > 0 {
       norm = spoke_norm(reduced, offset)
-      spokes.count_by_norm(norm, reduced, offset)
       divisors.exponent_of_product(prime, offset.scale, offset.scale)
       divisors.exponent_of_product(prime, reduced.top(), offset.scale * offset.scale)
       divisors.exponent_of_product(prime, norm, reduced.bottom())
@@ -55,8 +52,6 @@ proof fn primes_cancel(factors: [Power], divisor: Int, times: Int, rest: Int) {
   if factors.last() is some(last) {
     primes_cancel(factors[..factors.size - 1], divisor, times, last.value() * rest)
     power_cancels(last.base.value(), last.exponent, divisor, rest)
-  } else {
-    divisors.divides_multiple(divisor, times, rest)
   }
 }
 

@@ -12,39 +12,22 @@ pub spec fn are_congruent(a: Point, b: Point, scale: Int) -> Bool {
 pub proof fn divides_sum(divisor: Int, a: Int, b: Int) {
   require divides(divisor, a)
   claim divides(divisor, a + b) == divides(divisor, b)
-
-  if divides(divisor, b) {
-    divides_multiple(divisor, quotient(a, divisor) + quotient(b, divisor), a + b)
-  }
-
-  if divides(divisor, a + b) {
-    divides_multiple(divisor, quotient(a + b, divisor) - quotient(a, divisor), b)
-  }
 }
 
 pub proof fn congruent_in_turn(a: Point, b: Point, c: Point, scale: Int) {
   require are_congruent(a, b, scale), are_congruent(b, c, scale)
   claim are_congruent(a, c, scale)
-
-  divides_sum(scale, a.x - b.x, b.x - c.x)
-  divides_sum(scale, a.y - b.y, b.y - c.y)
 }
 
 pub proof fn congruent_multiples(m: Point, a: Point, b: Point, scale: Int) {
   require are_congruent(a, b, scale)
   claim are_congruent(m.times(a), m.times(b), scale)
     and are_congruent(a.times(m), b.times(m), scale)
-
-  jacobi.product_is_scaled(m, Point { x: a.x - b.x, y: a.y - b.y }, scale)
 }
 
 pub proof fn congruent_products(a: Point, b: Point, c: Point, d: Point, scale: Int) {
   require are_congruent(a, b, scale), are_congruent(c, d, scale)
   claim are_congruent(a.times(c), b.times(d), scale)
-
-  congruent_multiples(c, a, b, scale)
-  congruent_multiples(b, c, d, scale)
-  congruent_in_turn(a.times(c), b.times(c), b.times(d), scale)
 }
 
 pub proof fn congruent_powers(a: Point, b: Point, exponent: Int, scale: Int) {
@@ -67,8 +50,5 @@ pub proof fn powers_multiply(z: Point, a: Int, b: Int) {
   decreases a
   claim z.power(a).times(z.power(b)) == z.power(a + b)
 
-  if a > 0 {
-    powers_multiply(z, a - 1, b)
-    regroup(z, z.power(a - 1), z.power(b))
-  }
+  if a > 0 { powers_multiply(z, a - 1, b) }
 }

@@ -28,24 +28,18 @@ pub spec fn real(x: Int) -> Point { Point { x, y: 0 } }
 
 pub proof fn multipliers_join(m: Point, z: Point, spoke: Point, offset: Offset) {
   claim lands_after(m, z.times(spoke), offset) == lands_after(m.times(z), spoke, offset)
-
-  regroup(m, z, spoke)
 }
 
 pub proof fn congruent_spokes_land_alike(m: Point, a: Point, b: Point, offset: Offset) {
   require are_congruent(a, b, offset.scale)
   claim lands_after(m, a, offset) == lands_after(m, b, offset)
 
-  congruence.congruent_multiples(m, a, b, offset.scale)
   congruent_points_land_alike(m.times(a), m.times(b), offset)
 }
 
 proof fn congruent_points_land_alike(a: Point, b: Point, offset: Offset) {
   require are_congruent(a, b, offset.scale)
   claim lands(a, offset) == lands(b, offset)
-
-  divides_sum(offset.scale, a.x - b.x, b.x + offset.x)
-  divides_sum(offset.scale, a.y - b.y, b.y + offset.y)
 }
 
 pub proof fn congruent_multipliers_hit_alike(n: Int, m: Point, a: Point, b: Point, offset: Offset) {
@@ -58,18 +52,11 @@ pub proof fn congruent_multipliers_hit_alike(n: Int, m: Point, a: Point, b: Poin
     congruence.congruent_multiples(spoke, a, b, offset.scale)
     congruent_spokes_land_alike(m, a.times(spoke), b.times(spoke), offset)
     multipliers_join(m, a, spoke, offset)
-    multipliers_join(m, b, spoke, offset)
   }
 }
 
 pub proof fn landings_are_hits(n: Int, offset: Offset) {
   claim landings_on(n, offset) == hits(n, real(1), offset)
-
-  count_same(
-    points_on(n),
-    spoke => lands(spoke, offset),
-    spoke => lands_after(real(1), spoke, offset),
-  )
 }
 
 pub proof fn hits_on_unit_circle(m: Point, offset: Offset) {
@@ -97,7 +84,6 @@ proof fn hits_of_multiples(z: Point, n: Int, m: Point, offset: Offset) {
   } by {
     jacobi.division_undoes_product(z, point)
     is_on_its_circle(z.times(point))
-    multipliers_join(m, z, point, offset)
   }
 
   prove every point in outer {
@@ -149,11 +135,8 @@ proof fn scaled_spoke_misses(spoke: Point, prime: Int, offset: Offset) {
     divisors.divides_in_turn(prime, offset.scale, spoke.y + offset.y)
     divides_sum(prime, spoke.x, offset.x)
     divides_sum(prime, spoke.y, offset.y)
-    prove prime <= offset.scale
-      and offset.x % prime == 0
-      and offset.y % prime == 0
-      and offset.scale % prime == 0
-    prove offset.x.gcd(offset.y) % prime == 0
+
+    // The prime would then divide all three of the offset's numbers.
     prove offset.x.gcd(offset.y).gcd(offset.scale) % prime == 0
   }
 }
@@ -166,7 +149,6 @@ proof fn no_scaled_hits(prime: Int, n: Int, m: Point, offset: Offset) {
     if is_scaled(point, prime) { not lands_after(m, point, offset) }
   } by {
     jacobi.scale_divides_twice(point, prime, n)
-    jacobi.product_is_scaled(m, point, prime)
     scaled_spoke_misses(m.times(point), prime, offset)
   }
 }

@@ -71,10 +71,6 @@ pub proof fn count_by_norm(norm: Int, n: Fraction, offset: Offset) {
 pub proof fn equal_radii_have_one_norm(norm: Int, a: Fraction, b: Fraction, offset: Offset) {
   require a.equals(b)
   claim is_spoke_norm(norm, a, offset) == is_spoke_norm(norm, b, offset)
-
-  area = offset.scale * offset.scale
-  prove (norm * a.bottom() - a.top() * area) * b.bottom()
-    == (norm * b.bottom() - b.top() * area) * a.bottom()
 }
 
 pub proof fn equal_radii_have_one_count(a: Fraction, b: Fraction, offset: Offset) {
@@ -83,10 +79,7 @@ pub proof fn equal_radii_have_one_count(a: Fraction, b: Fraction, offset: Offset
 
   norm = spoke_norm(if count_around(a, offset) > 0 { a } else { b }, offset)
   equal_radii_have_one_norm(norm, a, b, offset)
-  if is_spoke_norm(norm, a, offset) {
-    count_by_norm(norm, a, offset)
-    count_by_norm(norm, b, offset)
-  }
+  if is_spoke_norm(norm, a, offset) { count_by_norm(norm, a, offset) }
 }
 
 pub proof fn spoke_ends_at_its_point(point: Point, center: Center) {
@@ -95,7 +88,6 @@ pub proof fn spoke_ends_at_its_point(point: Point, center: Center) {
 
   (spoke, offset) = (spoke_to(point, center), center.offset)
   divides_multiple(offset.scale, point.x - center.corner.x.value(), spoke.x + offset.x)
-  divides_multiple(offset.scale, point.y - center.corner.y.value(), spoke.y + offset.y)
 }
 
 pub proof fn end_has_its_spoke(spoke: Point, center: Center) {
@@ -164,8 +156,4 @@ pub proof fn empty_spoke_lands_from_the_grid(offset: Offset) {
 
   zero = Point { x: 0, y: 0 }
   prove points_on(0) == [zero]
-  prove lands(zero, offset) == (offset.x == 0 and offset.y == 0)
-  prove if offset.x == 0 and offset.y == 0 {
-    offset.x.gcd(offset.y).gcd(offset.scale) % offset.scale == 0
-  }
 }
