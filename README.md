@@ -1,13 +1,13 @@
 # Whole points on a circle
 
-`circle` finds every pair of whole numbers with x² + y² = N. It factors N, splits each suitable
-prime into two squares, and multiplies the pieces back together as complex integers.
+`circle` finds every pair of whole numbers with (x − X)² + (y − Y)² = N. It factors N, splits each
+suitable prime into two squares, and multiplies the pieces back together as complex integers.
 
 Build it with `stet release -o out/circle`.
 
 ## Using it
 
-`points` lists a circle, counterclockwise from the positive x axis.
+`points` lists a circle, counterclockwise around its center from the direction of increasing x.
 
     $ out/circle points 5
     2 1
@@ -31,8 +31,8 @@ length or a product. Several arguments are multiplied, so `325`, `'5^2*13'` and 
       5 = 2^2 + 1^2
       13 = 3^2 + 2^2
 
-`smallest` finds the smallest circle around the origin with exactly so many points, or with
-`--at-least`, that many or more.
+`smallest` finds the smallest circle with exactly so many points, or with `--at-least`, that many or
+more.
 
     $ out/circle smallest 28
     points: 28
@@ -47,6 +47,40 @@ length or a product. Several arguments are multiplied, so `325`, `'5^2*13'` and 
       13 = 3^2 + 2^2
       17 = 4^2 + 1^2
 
+### Other centers, and fractions
+
+The center is the origin, unless a command is given `--center X,Y`. Each coordinate is a whole number
+or a fraction, of any length, and may be negative. Once they're reduced, their least common
+denominator can be at most 1,000. Any argument of N may end in `/` and a whole number, as in `25/2`
+or `'5^2*13 / 4'`.
+
+    $ out/circle points 25/2 25/9 --center -5/6,13/6
+    5 3
+    0 8
+    -6 5
+    -5 -2
+    2 -3
+    $ out/circle count 29/49 --center 1/7,0
+    points: 0
+    squared radius: 29/49
+    center: 1/7,0
+    reason: no whole point is at that distance from the center
+
+A prime in N's denominator can rule points out too, and is named with a negative exponent. A radius
+of 0 is a circle, with one point if its center is whole, and otherwise none.
+
+For `smallest`, the coordinates have to be multiples of 1/2. Points come in twos around the middle of
+an edge, and in fours around the middle of a cell.
+
+    $ out/circle smallest 12 --center 1/2,1/2
+    points: 12
+    squared radius: 25/2
+    center: 1/2,1/2
+    factors: 5^2 / 2
+      5 = 2^2 + 1^2
+
+### Exit codes
+
 The exit code is 1 if there are no points to list or no such circle, 2 if the input is refused, and 3
 if the output couldn't be written. It's 101 if a check fails, and 102 if memory runs out, unless the
 system kills the command first.
@@ -58,35 +92,44 @@ These were measured on four cores.
 - Points are printed as they're found. The 268 million points of a product of 26 primes (15 GB) took
   36 s and 15 MB. Memory grows as the square root of the count, unless most of the points come from
   one prime's power: `5^30000` prints 2.5 GB and needs 630 MB. Twice that exponent needs four times
-  the memory, all of it before the first line.
+  the memory, all of it before the first line. So listing a very high power may run out of memory,
+  even if a fractional center leaves few of its points.
+- Around another center, each listed point takes two or three times as long.
+- `count` takes any exponent. Around a center with a denominator near 1,000, 20 primes with
+  exponents near 10¹⁸ took 0.3 s, and 100 took 3 s.
 - Factoring takes a time that depends on N's second largest prime, and on luck: a few seconds for 20
   digits, ten or twenty for 25, and steeply more beyond. That's for an N of about 60 digits, and
   longer is slower. Multiplied out, 800 five-digit primes took 1 s, and 100 ten-digit ones 14 s.
 - It never gives up, so if you know N's primes, give it as a product. The terms share the time, so a
-  hard one doesn't hide a prime in another that rules points out.
+  hard one doesn't hide a prime in another that rules points out. N's denominator is factored too,
+  once anything that it shares with the numerator has been canceled.
 - `smallest` took under 0.2 s, even on counts near 2⁶³.
 
 ## What's proved, checked and tested
 
-The claims measure an answer against the whole points that its circle really has, which
-src/theory/points.stet defines without any primes. The rest of that folder proves the number theory
-that they need, including Fermat's and Jacobi's theorems on two squares. src/proofs has the lemmas
-about the code, and src/main.stet has each command's claims.
+The claims measure an answer against the whole points that its circle really has, which points.stet
+and spokes.stet in src/theory define without any primes. The rest of that folder proves the number
+theory that they need, including Fermat's and Jacobi's theorems on two squares. src/proofs has the
+lemmas about the code, and src/main.stet has each command's claims.
 
-**Proved**
-- The factors that are found multiply back to the N that was read.
+**Proved,** around any center
+- The factors that are found, over the denominator, multiply back to the N that was read.
 - The count that `count` prints is the circle's true number of points.†
-- A prime that's named for ruling points out is 3 mod 4, its exponent is odd, and that power of it
-  divides N. No higher power does,† and the circle really has no points.†
+- A prime that's named for ruling points out is 3 mod 4, its exponent is odd, and if N is whole, that
+  power of it divides N. That's its true exponent in N.† Whichever reason is given, the circle really
+  has no points.†
 - The circle from `smallest` has the points that were asked for, and the count that's printed is its
-  true one. No smaller circle would do.‡ If it says that no circle has that many, none has.
+  true one. If at least one was asked for, no smaller circle around that center would do, whole or
+  fractional.‡ If it says that no circle has that many, none has.
+- Moving the center by whole steps changes neither a circle's true count, nor the distance and angle
+  of a point that moves with it.
 - Factoring, counting and searching aren't proved to finish, or never to panic or refuse. All of the
   above is about the answers that are given. The exit code is only 0 after a whole answer to the
   command that was read, or help.
 
 † If the factors, or the one that's named, are really prime. Each came from a proved sieve or passed
-the Baillie-PSW test, which is known to be exact below 2⁶⁴. No larger number is known to fool it,
-but one that did could make the count and the list both wrong.
+the Baillie-PSW test, which is known to be exact below 2⁶⁴. A larger one is only a probable prime. No
+number is known to fool the test, but one that did could make the count and the list both wrong.
 
 ‡ Without `--at-least`, this supposes that the prime test is exact below 2⁶⁴, since it's used to
 factor the count. That's a published result, and isn't proved here.
@@ -94,19 +137,22 @@ factor the count. That's a published result, and isn't proved here.
 **Checked on every run,** which stops with a panic if a check fails
 - Each divisor that's found leaves no remainder, and no factor divides another.
 - Each prime equals the two squares that it's split into.
-- An audit checks each point before it's printed, and the length of each quadrant.
+- The primes that are found in N's denominator, and in the center's, account for all of it.
+- A center is in lowest terms.
+- An audit checks each point before it's printed, and the list's length is checked at its end.
 
 The audit is proved to refuse every wrong batch of points and no right one, and all that follows it
-is proved too: quadrants, signs, digits and lines. So when `points` finishes, every line that it
-printed is a point of N's circle, none is repeated, they're in order of angle, and there are as many
-as were predicted. None is missing.†
+is proved too: quadrants, the move to the center, signs, digits and lines. So when `points` finishes,
+every line that it printed is a whole point of the circle, none is repeated, they're in order of
+angle, and there are as many as were predicted. None is missing.†
 
 **Only tested**
-- Reading the command line and N.
+- Reading the command line, N and the center, and that N is shown in lowest terms.
 - The prime test, against trial division, an exact test for 64-bit numbers, and published lists of
   primes and pseudoprimes.
 - That valid input gets an answer, and so that the checks above pass. The two tables of pieces are
-  proved to multiply onto the circle, but the sweep that merges them isn't proved. Lists are compared
-  with a brute force search, and long ones are checked with Python's integers.
+  proved to multiply onto the circle, but choosing the products that end on the grid, and the sweep
+  that merges them, aren't proved. Lists are compared with a brute force search, and long ones are
+  checked with Python's integers.
 - How a product is written out, the lines after the count and the squared radius, the messages on
   standard error, and which exit code each refusal gets.
