@@ -221,10 +221,8 @@ fn main() -> u8 {
         refuse(:bad_input, "that circle can be counted, but is too large to list")
       halves.Refusal(:impossible(count, middle, spot)) => {
         place = if middle == origin { "the origin" } else { "{middle}" }
-        refuse(
-          :nothing_found,
-          "no circle around {place} has {count.with_noun("point", "points")}: they come in {spot.groups}",
-        )
+        wanted = if count == 1 { "1 point" } else { "{count} points" }
+        refuse(:nothing_found, "no circle around {place} has {wanted}: they come in {spot.groups}")
       }
       halves.Refusal(:not_halves) =>
         refuse(:bad_input, "smallest needs a center whose coordinates are multiples of 1/2")

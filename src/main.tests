@@ -142,6 +142,8 @@ test "smallest describes the circle that it finds" with scenarios {
     expect run_command("smallest 18 --at-least") == run_command("count 325")
     expect run_command("smallest 10")
       == refuses(1, "no circle around the origin has 10 points: they come in fours")
+    expect run_command("smallest 1001")
+      == refuses(1, "no circle around the origin has 1001 points: they come in fours")
   })
 }
 
