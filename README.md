@@ -22,7 +22,8 @@ Build it with `stet release -o out/circle`.
     circle: no points: the prime 7 is 3 mod 4, and its exponent (1) is odd
 
 `count` predicts the length of that list from the primes. In either command, N is a number of any
-length or a product. Several arguments are multiplied, so `325`, `'5^2*13'` and `25 13` are the same.
+length or a product. Several arguments are multiplied, so `325`, `'5^2*13'` and `25 13` are the
+same.
 
     $ out/circle count '5^2*13'
     points: 24
@@ -49,8 +50,8 @@ more.
 
 ### Other centers, and fractions
 
-The center is the origin, unless a command is given `--center X,Y`. Each coordinate is a whole number
-or a fraction, of any length, and may be negative. Once they're reduced, their least common
+The center is the origin, unless a command is given `--center X,Y`. Each coordinate is a whole
+number or a fraction, of any length, and may be negative. Once they're reduced, their least common
 denominator can be at most 1,000. Any argument of N may end in `/` and a whole number, as in `25/2`
 or `'5^2*13 / 4'`.
 
@@ -69,8 +70,8 @@ or `'5^2*13 / 4'`.
 A prime in N's denominator can rule points out too, and is named with a negative exponent. A radius
 of 0 is a circle, with one point if its center is whole, and otherwise none.
 
-For `smallest`, the coordinates have to be multiples of 1/2. Points come in twos around the middle of
-an edge, and in fours around the middle of a cell.
+For `smallest`, the coordinates have to be multiples of 1/2. Points come in twos around the middle
+of an edge, and in fours around the middle of a cell.
 
     $ out/circle smallest 12 --center 1/2,1/2
     points: 12
@@ -81,9 +82,9 @@ an edge, and in fours around the middle of a cell.
 
 ### Exit codes
 
-The exit code is 1 if there are no points to list or no such circle, 2 if the input is refused, and 3
-if the output couldn't be written. It's 101 if a check fails, and 102 if memory runs out, unless the
-system kills the command first.
+The exit code is 1 if there are no points to list or no such circle, 2 if the input is refused, and
+3 if the output couldn't be written. It's 101 if a check fails, and 102 if memory runs out, unless
+the system kills the command first.
 
 ## Time and memory
 
@@ -94,9 +95,9 @@ These were measured on four cores.
   one prime's power: `5^30000` prints 2.5 GB and needs 630 MB. Twice that exponent needs four times
   the memory, all of it before the first line. So listing a very high power may run out of memory,
   even if a fractional center leaves few of its points.
-- Around another center, each listed point takes two or three times as long.
+- Around another center, each listed point takes about half as long again.
 - `count` takes any exponent. Around a center with a denominator near 1,000, 20 primes with
-  exponents near 10¹⁸ took 0.3 s, and 100 took 3 s.
+  exponents near 10¹⁸ took 0.3 s, and 100 took 3 or 4 s.
 - Factoring takes a time that depends on N's second largest prime, and on luck: a few seconds for 20
   digits, ten or twenty for 25, and steeply more beyond. That's for an N of about 60 digits, and
   longer is slower. Multiplied out, 800 five-digit primes took 1 s, and 100 ten-digit ones 14 s.
@@ -115,9 +116,9 @@ lemmas about the code, and src/main.stet has each command's claims.
 **Proved,** around any center
 - The factors that are found, over the denominator, multiply back to the N that was read.
 - The count that `count` prints is the circle's true number of points.†
-- A prime that's named for ruling points out is 3 mod 4, its exponent is odd, and if N is whole, that
-  power of it divides N. That's its true exponent in N.† Whichever reason is given, the circle really
-  has no points.†
+- A prime that's named for ruling points out is 3 mod 4, its exponent is odd, and if N is whole,
+  that power of it divides N. That's its true exponent in N.† Whichever reason is given, the circle
+  really has no points.†
 - The circle from `smallest` has the points that were asked for, and the count that's printed is its
   true one. If at least one was asked for, no smaller circle around that center would do, whole or
   fractional.‡ If it says that no circle has that many, none has.
@@ -128,8 +129,8 @@ lemmas about the code, and src/main.stet has each command's claims.
   command that was read, or help.
 
 † If the factors, or the one that's named, are really prime. Each came from a proved sieve or passed
-the Baillie-PSW test, which is known to be exact below 2⁶⁴. A larger one is only a probable prime. No
-number is known to fool the test, but one that did could make the count and the list both wrong.
+the Baillie-PSW test, which is known to be exact below 2⁶⁴. A larger one is only a probable prime.
+No number is known to fool the test, but one that did could make the count and the list both wrong.
 
 ‡ Without `--at-least`, this supposes that the prime test is exact below 2⁶⁴, since it's used to
 factor the count. That's a published result, and isn't proved here.
@@ -142,9 +143,9 @@ factor the count. That's a published result, and isn't proved here.
 - An audit checks each point before it's printed, and the list's length is checked at its end.
 
 The audit is proved to refuse every wrong batch of points and no right one, and all that follows it
-is proved too: quadrants, the move to the center, signs, digits and lines. So when `points` finishes,
-every line that it printed is a whole point of the circle, none is repeated, they're in order of
-angle, and there are as many as were predicted. None is missing.†
+is proved too: quadrants, the move to the center, signs, digits and lines. So when `points`
+finishes, every line that it printed is a whole point of the circle, none is repeated, they're in
+order of angle, and there are as many as were predicted. None is missing.†
 
 **Only tested**
 - Reading the command line, N and the center, and that N is shown in lowest terms.
