@@ -96,12 +96,12 @@ These were measured on four cores.
   the memory, all of it before the first line. So listing a very high power may run out of memory,
   even if a fractional center leaves few of its points.
 - Around another center, each listed point takes about half as long again.
-- `count` takes any exponent. Around a center with a denominator near 1,000, 20 primes with
+- `count` lists nothing. Around a center with a denominator near 1,000, 20 primes with
   exponents near 10¹⁸ took 0.3 s, and 100 took 3 or 4 s.
 - Factoring takes a time that depends on N's second largest prime, and on luck: a few seconds for 20
   digits, ten or twenty for 25, and steeply more beyond. That's for an N of about 60 digits, and
   longer is slower. Multiplied out, 800 five-digit primes took 1 s, and 100 ten-digit ones 14 s.
-- It never gives up, so if you know N's primes, give it as a product. The terms share the time, so a
+- Factoring never gives up, so give N as a product if you can. The terms share the time, so a
   hard one doesn't hide a prime in another that rules points out. N's denominator is factored too,
   once anything that it shares with the numerator has been canceled.
 - `smallest` took under 0.2 s, even on counts near 2⁶³.
