@@ -1,4 +1,5 @@
 // Prints a circle's points, one to a line, counterclockwise from the direction of increasing x.
+// By family, it prints just the first of each family of mirror images, and the family's size.
 part proofs/listing
 
 import big { Integer, Nat }
@@ -7,6 +8,7 @@ import parallel
 import ./audit { Audit }
 import ./center { Center, Offset, Scale, origin }
 import ./fraction { Fraction }
+import ./mirrors
 import ./placed { Placed, Reason }
 import ./product { Power, product_of }
 import ./sweep { Packed, Sweep }
@@ -14,6 +16,7 @@ import ./tables { Tables }
 import ./theory/angles { go_around, has_smaller_angle, quadrant_of, turn, turn_all }
 import ./theory/congruence { divides_sum }
 import ./theory/divisors { divides, quotient }
+import ./theory/families { are_mirror_images, family_of, starts_family }
 import ./theory/points { Point }
 import ./theory/spokes {
   all_land, count_around, end_of, has_all, is_on, is_spoke_norm, lands, spoke_to,
@@ -21,6 +24,12 @@ import ./theory/spokes {
 import ./words { DecimalWriter }
 
 pub type Refusal = no_points(Reason) | too_large
+
+// What each line stands for.
+pub type Layout = by_point | by_family
+
+// Some of a list, and the number of points that it stands for.
+type Lines { text: List<u8> = [], point_count: Int = 0 }
 
 // How each quadrant's points are made from those of the first.
 table Quadrant | is_swapped: Bool | is_left: Bool | is_below: Bool {
@@ -36,15 +45,25 @@ const batch_words = 1 << 15
 // A batch is formatted in this many parts, which the cores share.
 const parts_in_batch = 16
 
-spec fn line_of(point: Point) -> List<u8> {
-  signed_decimal(point.x) + [' '] + signed_decimal(point.y) + ['\n']
+spec fn coordinates_of(point: Point) -> List<u8> {
+  signed_decimal(point.x) + [' '] + signed_decimal(point.y)
 }
 
-pub spec fn lines_of(points: [Point]) -> List<u8> { points.flat_map(point => line_of(point)) }
+// The number of points that a spoke's line stands for.
+spec fn Layout.size_of(self, spoke: Point, offset: Offset) -> Int {
+  if self == :by_family { family_of(spoke, offset).size } else { 1 }
+}
 
-// The lines for the points that some spokes end on.
-spec fn end_lines(spokes: [Point], center: Center) -> List<u8> {
-  spokes.flat_map(spoke => line_of(end_of(spoke, center)))
+spec fn line_of(point: Point, center: Center, layout: Layout) -> List<u8> {
+  size = layout.size_of(spoke_to(point, center), center.offset)
+  match layout {
+    :by_point => coordinates_of(point) + ['\n']
+    :by_family => coordinates_of(point) + [' '] + decimal(size) + ['\n']
+  }
+}
+
+pub spec fn lines_of(points: [Point], center: Center, layout: Layout) -> List<u8> {
+  points.flat_map(point => line_of(point, center, layout))
 }
 
 // The points are all on the circle, and each has a greater angle than every one before it.
@@ -56,19 +75,48 @@ spec fn go_around_center(points: [Point], n: Fraction, center: Center) -> Bool {
   }
 }
 
+// Each point is the first of its family, and no two are of the same one.
+spec fn start_families(points: [Point], center: Center) -> Bool {
+  every j, point in points {
+    starts_family(spoke_to(point, center), center.offset) and every i in 0..j {
+      not are_mirror_images(spoke_to(points[i], center), spoke_to(point, center))
+    }
+  }
+}
+
+spec fn has_all_families(points: [Point], n: Fraction, center: Center) -> Bool {
+  every point: Point {
+    not is_on(point, n, center) or any first in points {
+      are_mirror_images(spoke_to(first, center), spoke_to(point, center))
+    }
+  }
+}
+
 pub spec data Listing { points: List<Point> }
 
-// The text is a line for each of `count` different points of the circle, in order of angle around
-// its center. If that's the true count, no point is missing.
-pub spec fn is_listing(text: [u8]?, n: Fraction, center: Center, count: Int) -> Bool {
+// The text's lines are different points of the circle, in order of angle around its center, and
+// they stand for `count` points in all. If that's the true count, no point is missing.
+pub spec fn is_listing(
+  text: [u8]?,
+  n: Fraction,
+  center: Center,
+  layout: Layout,
+  count: Int,
+) -> Bool {
   opaque
 
+  is_true_count = count == count_around(n, center.offset)
   any listing: Listing {
-    text == lines_of(listing.points)
-      and go_around_center(listing.points, n, center)
-      and listing.points.all_distinct(point => point)
-      and listing.points.size == count
-      and if count == count_around(n, center.offset) { has_all(listing.points, n, center) }
+    points = listing.points
+    text == lines_of(points, center, layout)
+      and go_around_center(points, n, center)
+      and points.all_distinct(point => point)
+      and match layout {
+        :by_point => points.size == count and if is_true_count { has_all(points, n, center) }
+        :by_family => start_families(points, center)
+          and points.sum(point => family_of(spoke_to(point, center), center.offset).size) == count
+          and if is_true_count { has_all_families(points, n, center) }
+      }
   }
 }
 
@@ -77,10 +125,11 @@ pub proof fn equal_radii_have_one_listing(
   a: Fraction,
   b: Fraction,
   center: Center,
+  layout: Layout,
   count: Int,
 ) {
-  require a.equals(b), is_listing(text, a, center, count)
-  claim is_listing(text, b, center, count)
+  require a.equals(b), is_listing(text, a, center, layout, count)
+  claim is_listing(text, b, center, layout, count)
 
   spokes.equal_radii_have_one_count(a, b, center.offset)
   prove every point: Point { is_on(point, a, center) == is_on(point, b, center) } by {
@@ -88,9 +137,9 @@ pub proof fn equal_radii_have_one_listing(
   }
 }
 
-pub fn print_points(circle: Placed) {
+pub fn print_points(circle: Placed, layout: Layout) {
   claim if succeeds {
-    is_listing(io.printed(), circle.squared_radius, circle.center, circle.predicted_count())
+    is_listing(io.printed(), circle.squared_radius, circle.center, layout, circle.predicted_count())
   }
 
   claim if circle.points is :empty(reason) {
@@ -101,23 +150,24 @@ pub fn print_points(circle: Placed) {
 
   match circle.points {
     :center_alone => {
-      io.write_stdout("{circle.center.corner.x} {circle.center.corner.y}\n")
-      proof center_makes_listing(circle.squared_radius, circle.center)
+      ending = if layout == :by_family { " 1\n" } else { "\n" }
+      io.write_stdout("{circle.center.corner.x} {circle.center.corner.y}{ending}")
+      proof center_makes_listing(circle.squared_radius, circle.center, layout)
     }
     :empty(reason) => fail Refusal.no_points(reason)
     :spokes(predicted, factors) => {
       count = predicted.to_integer().to_int() else fail Refusal.too_large
       if max(count, product.rough_bit_length(factors)) > Size.max_items() { fail Refusal.too_large }
-      print_quadrants(circle, factors, count)
+      print_quadrants(circle, factors, count, layout)
     }
   }
 }
 
 // For each quadrant, the grid is turned so that it's the first, which is the one that can be swept.
-fn print_quadrants(circle: Placed, factors: [Power], count: Int) {
+fn print_quadrants(circle: Placed, factors: [Power], count: Int, layout: Layout) {
   proved require is_spoke_norm(product_of(factors), circle.squared_radius, circle.center.offset)
   claim if succeeds {
-    is_listing(io.printed(), circle.squared_radius, circle.center, count)
+    is_listing(io.printed(), circle.squared_radius, circle.center, layout, count)
   }
 
   center = circle.center
@@ -127,32 +177,38 @@ fn print_quadrants(circle: Placed, factors: [Power], count: Int) {
   batch_size = batch_words.ceil_div(sweep.width())
   spec var listed = List<Point>()
   for turns, quadrant in Quadrant.all {
-    invariant io.printed() == end_lines(listed, center) and listed.size == printed_count
+    invariant io.printed() == end_lines(listed, center, layout)
+    invariant printed_count == count_for(listed, center.offset, layout)
     invariant go_around(listed, product_of(factors)) and all_land(listed, center.offset)
     invariant every point in listed { quadrant_of(point) < turns }
     invariant is_turned_back(offset, center.offset, turns)
 
+    if layout.ends_early(printed_count, count) { break }
     var audit = Audit(squared_radius, offset, sweep.width())
     sweep.restart(offset)
     var points = sweep.next_points(batch_size)
-    while points.count > 0 {
+    while points.count > 0 and not layout.ends_early(printed_count, count) {
       invariant io.printed()
-        == end_lines(listed, center) + end_lines(turn_all(audit.accepted, turns), center)
+        == end_lines(listed, center, layout)
+          + end_lines(turn_all(audit.accepted, turns), center, layout)
+      invariant printed_count
+        == count_for(listed, center.offset, layout)
+          + count_for(turn_all(audit.accepted, turns), center.offset, layout)
       invariant audit.circle() == product_of(factors) and audit.offset == offset
 
-      proof lines_join(audit.accepted, points.values(), turns, center)
+      proof lines_join(audit.accepted, points.values(), turns, center, layout)
 
       // One core sweeps the next batch, while the others check and format this one.
-      (text, next) = parallel.both_complete(
-        () => checked_text(points, quadrant, center, edit audit),
+      (lines, next) = parallel.both_complete(
+        () => checked_lines(points, quadrant, center, layout, edit audit),
         () => sweep.next_points(batch_size),
       )
 
-      io.write_stdout(text)
+      io.write_stdout(lines.text)
+      printed_count += lines.point_count
       points = next
     }
 
-    printed_count += audit.count
     proof turned_spokes_land(audit.accepted, offset, center.offset, turns)
     offset = offset.turned_back()
     proof one_more_turn(audit.offset, offset, center.offset, turns)
@@ -161,48 +217,72 @@ fn print_quadrants(circle: Placed, factors: [Power], count: Int) {
   }
 
   if printed_count != count { panic("the points don't match the predicted count") }
-  proof spokes_make_listing(listed, product_of(factors), circle.squared_radius, center)
+  proof spokes_make_listing(listed, product_of(factors), circle.squared_radius, center, layout)
 }
 
-fn checked_text(points: Packed, quadrant: Quadrant, center: Center, edit audit: Audit) -> List<u8> {
-  // The text has just the points that the audit accepted, turned into their quadrant.
-  claim result == end_lines(turn_all(points.values(), Int(quadrant)), center)
+// Once every family has its line, the rest of the turn has only their images, and isn't swept.
+fn Layout.ends_early(self, printed_count: Int, count: Int) -> Bool {
+  self == :by_family and printed_count == count
+}
+
+fn checked_lines(
+  points: Packed,
+  quadrant: Quadrant,
+  center: Center,
+  layout: Layout,
+  edit audit: Audit,
+) -> Lines {
+  // The lines are for just the points that the audit accepted, turned into their quadrant.
+  claim result.are_for(turn_all(points.values(), Int(quadrant)), center, layout)
   claim audit.accepted == (old audit).accepted + points.values()
   claim audit.circle() == (old audit).circle() and audit.offset == (old audit).offset
 
   (parts, is_right) = parallel.both_complete(
-    () => parallel.filled_by(parts_in_batch, part => format_part(points, part, quadrant, center)),
+    () => parallel.filled_by(
+      parts_in_batch,
+      part => format_part(points, part, quadrant, center, layout),
+    ),
     () => audit.accepts(points),
   )
 
   if not is_right { panic("a point is off the circle or out of order") }
-  var text = List<u8>()
-  for at, part in parts {
-    invariant text == text_of(points, 0, part_start(points, at), quadrant, center)
-
-    proof texts_join(
-      points,
-      0,
-      part_start(points, at),
-      part_start(points, at + 1),
-      quadrant,
-      center,
-    )
-    text.extend(part)
+  var lines = Lines {}
+  for part in parts {
+    lines.text.extend(part.text)
+    lines.point_count += part.point_count
   }
 
-  text
+  lines
 }
 
-fn format_part(points: Packed, part: Int, quadrant: Quadrant, center: Center) -> List<u8> {
+fn format_part(
+  points: Packed,
+  part: Int,
+  quadrant: Quadrant,
+  center: Center,
+  layout: Layout,
+) -> Lines {
   require 0 <= part < parts_in_batch
-  claim result
-    == text_of(points, part_start(points, part), part_start(points, part + 1), quadrant, center)
 
-  var text = List<u8>(), digits = DecimalWriter(points.width)
+  // The audit is still checking the points, so this says nothing of those that it would refuse.
+  claim if are_in_place(points.values(), Int(quadrant), center.offset) {
+    run = points.values()[part_start(points, part)..part_start(points, part + 1)]
+    result.are_for(turn_all(run, Int(quadrant)), center, layout)
+  }
+
+  var text = List<u8>(), point_count = 0, digits = DecimalWriter(points.width)
   is_origin = center == origin
   start = points.count * part / parts_in_batch
   for at in start..points.count * (part + 1) / parts_in_batch {
+    size = match layout {
+      :by_point => 1
+      :by_family => mirrors.family_size(
+        mirrors.sector(points.x(at), points.y(at), Int(quadrant)),
+        center.offset,
+      )
+    }
+
+    if size == 0 { continue }
     if is_origin {
       prove end_of(turn(points.value_at(at), Int(quadrant)), center)
         == turn(points.value_at(at), Int(quadrant))
@@ -210,9 +290,17 @@ fn format_part(points: Packed, part: Int, quadrant: Quadrant, center: Center) ->
     } else {
       format_end(points, at, quadrant, center, edit text)
     }
+
+    if layout == :by_family {
+      text.push(' ')
+      text.extend_number(size, 10)
+    }
+
+    text.push('\n')
+    point_count += size
   }
 
-  text
+  Lines { text, point_count }
 }
 
 // Around the origin, a spoke is its own end, so its words can be written as they are.
@@ -223,7 +311,7 @@ inline fn format_point(
   edit digits: DecimalWriter,
   edit text: List<u8>,
 ) {
-  claim text == old text + line_of(turn(points.value_at(at), Int(quadrant)))
+  claim text == old text + coordinates_of(turn(points.value_at(at), Int(quadrant)))
 
   (x, y) = if quadrant.is_swapped {
     (points.y(at), points.x(at))
@@ -236,11 +324,10 @@ inline fn format_point(
   text.push(' ')
   if quadrant.is_below and not words.is_zero(y) { text.push('-') }
   digits.write(y, edit text)
-  text.push('\n')
 }
 
 fn format_end(points: Packed, at: Size, quadrant: Quadrant, center: Center, edit text: List<u8>) {
-  claim text == old text + line_of(end_of(turn(points.value_at(at), Int(quadrant)), center))
+  claim text == old text + coordinates_of(end_of(turn(points.value_at(at), Int(quadrant)), center))
 
   (x, y) = if quadrant.is_swapped {
     (points.y(at), points.x(at))
@@ -252,7 +339,6 @@ fn format_end(points: Packed, at: Size, quadrant: Quadrant, center: Center, edit
   write_coordinate(signed(quadrant.is_left, x), corner.x, offset.x, offset.scale, edit text)
   text.push(' ')
   write_coordinate(signed(quadrant.is_below, y), corner.y, offset.y, offset.scale, edit text)
-  text.push('\n')
 }
 
 fn signed(is_negative: Bool, size: [u64]) -> Integer {

@@ -6,18 +6,45 @@ import ./helpers { SmallCircle, Through, points_by_search, small_circles }
 
 with Stdout = FakeStdout.new()
 
-fn listed(squared_radius: Str, center: Str = "0,0") -> Text {
+fn listed(squared_radius: Str, center: Str = "0,0", layout: Layout = :by_point) -> Text {
   start = Stdout.out.size
-  print_points(Placed.of(fraction.parse([squared_radius]), Center.parse(center)))
+  print_points(Placed.of(fraction.parse([squared_radius]), Center.parse(center)), layout)
   Stdout.out[start..].utf8() else panic("the list is text")
 }
 
+// Takes each point that's in no family yet, and mirrors it in the four lines until nothing new
+// turns up. Its family is those of the images that are among the points.
+fn families_by_mirroring(
+  points: [(Int, Int)],
+  center: (Int, Int) = (0, 0),
+  scale: Int = 1,
+) -> Text {
+  ways = points.map(((x, y)) => (x * scale - center.0, y * scale - center.1))
+  var text = "", seen = Set<(Int, Int)>()
+  for at, point in points {
+    var waiting: List<(Int, Int)> = [ways[at]], size = 0
+    while waiting.pop() is some((x, y)) {
+      if seen.has((x, y)) { continue }
+      seen.add((x, y))
+      if ways.has((x, y)) { size += 1 }
+      waiting.extend([(x, -y), (-x, y), (y, x), (-y, -x)])
+    }
+
+    if size > 0 { text.add("{point.0} {point.1} {size}\n") }
+  }
+
+  text
+}
+
 fn expect_same_as_search(n: Int) {
-  expected = points_by_search(n).map(((x, y)) => "{x} {y}\n").join("")
+  found = points_by_search(n)
+  expected = found.map(((x, y)) => "{x} {y}\n").join("")
   if expected.is_empty() {
     expect listed("{n}") fails Refusal.no_points(_)
+    expect listed("{n}", layout: :by_family) fails Refusal.no_points(_)
   } else {
     expect listed("{n}") == expected
+    expect listed("{n}", layout: :by_family) == families_by_mirroring(found)
   }
 }
 
@@ -36,11 +63,14 @@ test "a list that could never be finished is refused" {
 }
 
 fn expect_same_as_search_around(circle: SmallCircle) {
-  expected = circle.search().map(((x, y)) => "{x} {y}\n").join("")
+  found = circle.search()
+  expected = found.map(((x, y)) => "{x} {y}\n").join("")
   if expected.is_empty() {
     expect listed(circle.squared_radius(), circle.center()) fails Refusal.no_points(_)
   } else {
     expect listed(circle.squared_radius(), circle.center()) == expected
+    expect listed(circle.squared_radius(), circle.center(), :by_family)
+      == families_by_mirroring(found, (circle.x, circle.y), circle.scale)
   }
 }
 

@@ -4,7 +4,7 @@ import system
 import ./center { Center, origin }
 import ./fraction { Fraction }
 import ./halves { PointCount }
-import ./listing { is_listing }
+import ./listing { Layout, is_listing }
 import ./placed { Placed }
 import ./primes { test_is_exact_on_words }
 import ./product
@@ -15,13 +15,19 @@ import ./theory/spokes { count_around }
 // Finds the whole points on the circle (x - X)^2 + (y - Y)^2 = N. Write N as a number or a product,
 // which may end in a denominator: 325, '5^2*13', 25/2 or '5^2*13 / 4'. Several arguments are
 // multiplied together. The center is the origin, unless a command is given one, as in
-// --center -5/6,2. Its least common denominator can be at most 1,000.
+// --center -5/6,2. Its least common denominator can be at most 1,000. With --families, points
+// prints one line for each family of mirror images.
 type Command =
-  | points(n: Terms, Around)              // list the points as "x y", in order of angle
+  | points(n: Terms, Listed)              // list the points as "x y", in order of angle
   | count(n: Terms, Around)               // count the points, and show how N's primes split
   | smallest(points: PointCount, Search)  // find the smallest circle with exactly this many points
 
 type Terms = List<Text> where it.size > 0
+
+data Listed {
+  center: Text?,   // the center, such as -5/6,2, if it isn't the origin
+  families: Bool,  // print "x y k" for each family of mirror images: its first point and its size
+}
 
 data Around {
   center: Text?,  // the center, such as -5/6,2, if it isn't the origin
@@ -34,6 +40,7 @@ data Search {
 
 Command is cli.Cli
 Search is cli.Cli { center as "--center X,Y" }
+Listed is cli.Cli { center as "--center X,Y" }
 Around is cli.Cli { center as "--center X,Y" }
 
 // The reasons that a run can end without its answer.
@@ -51,12 +58,16 @@ fn read_center(given: Text?) -> Center {
   if given is some(text) { Center.parse(text) } else { origin }
 }
 
-fn list_points(n: Fraction, center: Center) {
-  // Each line is a different point of the circle, they're in order of angle, and there are as many
-  // as were predicted. Unless the prime test was fooled, that's all of them.
+fn Listed.layout(self) -> Layout {
+  if @families { :by_family } else { :by_point }
+}
+
+fn list_points(n: Fraction, center: Center, layout: Layout) {
+  // Each line is a different point of the circle, they're in order of angle, and they stand for
+  // as many as were predicted. Unless the prime test was fooled, that's all of them.
   claim if succeeds {
     any Placed.of(_, _) returned circle {
-      is_listing(io.printed(), n, center, circle.predicted_count())
+      is_listing(io.printed(), n, center, layout, circle.predicted_count())
         and if circle.has_true_primes() {
           circle.predicted_count() == count_around(n, center.offset)
         }
@@ -79,12 +90,13 @@ fn list_points(n: Fraction, center: Center) {
   }
 
   found = Placed.of(n, center)
-  listing.print_points(found)
+  listing.print_points(found, layout)
   proof listing.equal_radii_have_one_listing(
     io.printed(),
     found.squared_radius,
     n,
     center,
+    layout,
     found.predicted_count(),
   )
 }
@@ -155,9 +167,9 @@ fn run(command: Command) {
   // It only succeeds if the command that was asked for did, on the arguments that were given.
   claim if succeeds {
     match command {
-      :points(terms, around) => any fraction.parse(given) returned n {
+      :points(terms, listed) => any fraction.parse(given) returned n {
         given == terms and any read_center(text) returned center {
-          text == around.center and list_points(n, center) returned _
+          text == listed.center and list_points(n, center, listed.layout()) returned _
         }
       }
       :count(terms, around) => any fraction.parse(given) returned n {
@@ -177,7 +189,8 @@ fn run(command: Command) {
   }
 
   match command {
-    :points(terms, around) => list_points(fraction.parse(terms), read_center(around.center))
+    :points(terms, listed) =>
+      list_points(fraction.parse(terms), read_center(listed.center), listed.layout())
     :count(terms, around) =>
       count_points(fraction.parse(terms), read_center(around.center), around.center is not none)
     :smallest(count, search) => {

@@ -36,6 +36,44 @@ test "points takes fractions and a center" with scenarios {
   })
 }
 
+test "--families prints a line for each family of mirror images" with scenarios {
+  with_tool(() => {
+    expect run_command("points 325 --families") == prints(["18 1 8", "17 6 8", "15 10 8"])
+    expect run_command("points --families 5^4") == prints(["25 0 4", "24 7 8", "20 15 8"])
+    expect run_command("points 50 --center -3,10 --families") == prints(["4 11 8", "2 15 4"])
+    expect run_command("points '5^4 / 2' --families --center 1/2,-1/2")
+      == prints(["18 2 8", "16 8 8", "13 12 4"])
+    for arguments in ["2^130 25 --families", "2^130 --families 25"] {
+      expect run_command("points {arguments}")
+        == prints(["184467440737095516160 0 4", "147573952589676412928 110680464442257309696 8"])
+    }
+
+    expect run_command("points 0 --center 3,-4 --families") == prints(["3 -4 1"])
+  })
+}
+
+test "--families loses no point where some mirror images miss the grid" with scenarios {
+  with_tool(() => {
+    expect run_command("points 25/4 --center 1/2,0 --families") == prints(["3 0 2", "2 2 4"])
+    expect run_command("points 25/9 --center 0,1/3 --families") == prints(["0 2 1", "-1 -1 2"])
+    expect run_command("points 25/2 25/9 --center -5/6,13/6 --families")
+      == prints(["5 3 2", "-6 5 2", "-5 -2 1"])
+  })
+}
+
+test "--families changes no refusal, and only points takes it" with scenarios {
+  with_tool(() => {
+    for n in ["315", "25/2", "0 --center 1/2,0", "65^99999999", "5^70368744177664", "5/0"] {
+      expect run_command("points {n} --families") == run_command("points {n}")
+    }
+
+    for command in ["count 325", "smallest 24"] {
+      expect run_command("{command} --families")
+        == refuses(2, "unknown option --families (see --help)")
+    }
+  })
+}
+
 data Term { base: Int where 0 <= it <= 30, exponent: Int where 0 <= it <= 2, is_own_argument: Bool }
 
 // The claims start from the product that was read, so this covers the way there.
@@ -193,7 +231,7 @@ test "a wrong command line exits with 2" with scenarios {
 
 test "a reader that goes away ends the tool with 141" with scenarios {
   with_tool(() => {
-    process = start_command(each("count 25", "points 25", "--help"))
+    process = start_command(each("count 25", "points 25", "points 25 --families", "--help"))
     process.close_output()
     expect process.wait_for_exit(1m) == 141
   })

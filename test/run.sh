@@ -28,7 +28,7 @@ expect_exit 0 "$PROGRAM" smallest 9223372036854775807 --at-least
 expect_text out 'factors: 5^'
 
 if [ -w /dev/full ]; then
-  for arguments in 'points 25' 'points 0' 'count 25' 'count 3' 'smallest 8' \
+  for arguments in 'points 25' 'points 25 --families' 'points 0' 'count 25' 'count 3' 'smallest 8' \
     'smallest 8 --at-least' --help -h help 'points --help' 'count --help' 'smallest --help'; do
     expect_exit 3 sh -c '"$PROGRAM" $1 > /dev/full' sh "$arguments"
     expect_text err 'the output is incomplete'
@@ -42,3 +42,7 @@ expect_exit 0 "$PROGRAM" --help
 expect_text out usage
 expect_text out 25/2
 expect_text out '--center -5/6,2'
+expect_text out --families
+
+expect_exit 0 "$PROGRAM" points --help
+expect_text out --families

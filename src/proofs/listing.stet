@@ -1,41 +1,43 @@
 // Lemmas for the claims in listing.stet.
 part of listing
 
+// The spokes that get a line.
+spec fn shown(spokes: [Point], offset: Offset, layout: Layout) -> [Point] {
+  if layout == :by_family { spokes.filter(spoke => starts_family(spoke, offset)) } else { spokes }
+}
+
+// The lines for the points that some spokes end on.
+spec fn end_lines(spokes: [Point], center: Center, layout: Layout) -> List<u8> {
+  shown(spokes, center.offset, layout)
+    .flat_map(spoke => line_of(end_of(spoke, center), center, layout))
+}
+
+// The number of points that those lines stand for.
+spec fn count_for(spokes: [Point], offset: Offset, layout: Layout) -> Int {
+  shown(spokes, offset, layout).sum(spoke => layout.size_of(spoke, offset))
+}
+
+spec fn Lines.are_for(self, spokes: [Point], center: Center, layout: Layout) -> Bool {
+  @text == end_lines(spokes, center, layout)
+    and @point_count == count_for(spokes, center.offset, layout)
+}
+
+// The spokes are in the first quadrant, and end on the grid once they're turned.
+spec fn are_in_place(spokes: [Point], turns: Int, offset: Offset) -> Bool {
+  every spoke in spokes {
+    spoke.x > 0 and spoke.y >= 0 and lands(turn(spoke, turns), offset)
+  }
+}
+
 spec fn part_start(points: Packed, part: Int) -> Int { points.count * part / parts_in_batch }
 
-// The lines for a run of a batch's points.
-spec fn text_of(
-  points: Packed,
-  start: Int,
-  end: Int,
-  quadrant: Quadrant,
-  center: Center,
-) -> List<u8> {
-  require 0 <= start <= end <= points.count
-
-  end_lines(turn_all(points.values()[start..end], Int(quadrant)), center)
-}
-
-proof fn texts_join(
-  points: Packed,
-  start: Int,
-  middle: Int,
-  end: Int,
-  quadrant: Quadrant,
-  center: Center,
-) {
-  require 0 <= start <= middle <= end <= points.count
-  claim text_of(points, start, end, quadrant, center)
-    == text_of(points, start, middle, quadrant, center)
-      + text_of(points, middle, end, quadrant, center)
-
-  (left, right) = (points.values()[start..middle], points.values()[middle..end])
-  prove points.values()[start..end] == left + right
-}
-
-proof fn lines_join(left: [Point], right: [Point], turns: Int, center: Center) {
-  claim end_lines(turn_all(left + right, turns), center)
-    == end_lines(turn_all(left, turns), center) + end_lines(turn_all(right, turns), center)
+proof fn lines_join(left: [Point], right: [Point], turns: Int, center: Center, layout: Layout) {
+  claim end_lines(turn_all(left + right, turns), center, layout)
+    == end_lines(turn_all(left, turns), center, layout)
+      + end_lines(turn_all(right, turns), center, layout)
+  claim count_for(turn_all(left + right, turns), center.offset, layout)
+    == count_for(turn_all(left, turns), center.offset, layout)
+      + count_for(turn_all(right, turns), center.offset, layout)
 }
 
 // A spoke lands from the turned offset just if it lands from the true one once it's turned forward.
@@ -71,39 +73,59 @@ proof fn turned_spokes_land(list: [Point], turned: Offset, offset: Offset, turns
   claim all_land(turn_all(list, turns), offset)
 }
 
-proof fn spokes_make_listing(list: [Point], norm: Int, n: Fraction, center: Center) {
+proof fn spokes_make_listing(
+  list: [Point],
+  norm: Int,
+  n: Fraction,
+  center: Center,
+  layout: Layout,
+) {
   require go_around(list, norm),
     all_land(list, center.offset),
     is_spoke_norm(norm, n, center.offset)
-  claim is_listing(end_lines(list, center), n, center, list.size)
+  claim is_listing(
+    end_lines(list, center, layout),
+    n,
+    center,
+    layout,
+    count_for(list, center.offset, layout),
+  )
 
   ends = list.map(spoke => end_of(spoke, center))
   prove every at, end in ends { spoke_to(end, center) == list[at] }
 
-  lines_of_ends(list, ends, center)
-  points_make_listing(Listing { points: ends }, n, center)
+  lines_of_ends(list, ends, center, layout)
+  points_make_listing(Listing { points: ends }, n, center, layout)
 }
 
-proof fn lines_of_ends(list: [Point], ends: [Point], center: Center) {
+proof fn lines_of_ends(list: [Point], ends: [Point], center: Center, layout: Layout) {
   require ends.size == list.size, every at, end in ends { end == end_of(list[at], center) }
   decreases list.size
-  claim end_lines(list, center) == lines_of(ends)
+  claim list.flat_map(spoke => line_of(end_of(spoke, center), center, layout))
+    == lines_of(ends, center, layout)
 
   if not list.is_empty() {
-    lines_of_ends(list[..list.size - 1], ends[..ends.size - 1], center)
+    lines_of_ends(list[..list.size - 1], ends[..ends.size - 1], center, layout)
   }
 }
 
-proof fn points_make_listing(listing: Listing, n: Fraction, center: Center) {
+proof fn points_make_listing(listing: Listing, n: Fraction, center: Center, layout: Layout) {
   require go_around_center(listing.points, n, center)
-  claim is_listing(lines_of(listing.points), n, center, listing.points.size)
+  require layout == :by_point or start_families(listing.points, center)
+  claim is_listing(
+    lines_of(listing.points, center, layout),
+    n,
+    center,
+    layout,
+    listing.points.sum(point => layout.size_of(spoke_to(point, center), center.offset)),
+  )
 
   spokes.count_is_exact(listing.points, n, center)
 }
 
-proof fn center_makes_listing(n: Fraction, center: Center) {
+proof fn center_makes_listing(n: Fraction, center: Center, layout: Layout) {
   require n.top() == 0, center.offset.scale == 1
-  claim is_listing(line_of(center.corner.point()), n, center, 1)
+  claim is_listing(line_of(center.corner.point(), center, layout), n, center, layout, 1)
 
-  points_make_listing(Listing { points: [center.corner.point()] }, n, center)
+  points_make_listing(Listing { points: [center.corner.point()] }, n, center, layout)
 }
