@@ -16,7 +16,7 @@ import ./tables { Tables }
 import ./theory/angles { go_around, has_smaller_angle, quadrant_of, turn, turn_all }
 import ./theory/congruence { divides_sum }
 import ./theory/divisors { divides, quotient }
-import ./theory/families { are_mirror_images, family_of, starts_family }
+import ./theory/families { are_mirror_images, are_unrelated, family_of, starts_family }
 import ./theory/points { Point }
 import ./theory/spokes {
   all_land, count_around, end_of, has_all, is_on, is_spoke_norm, lands, spoke_to,
@@ -232,6 +232,8 @@ fn checked_lines(
   layout: Layout,
   edit audit: Audit,
 ) -> Lines {
+  proved require is_turned_back(audit.offset, center.offset, Int(quadrant))
+
   // The lines are for just the points that the audit accepted, turned into their quadrant.
   claim result.are_for(turn_all(points.values(), Int(quadrant)), center, layout)
   claim audit.accepted == (old audit).accepted + points.values()
@@ -246,8 +248,21 @@ fn checked_lines(
   )
 
   if not is_right { panic("a point is off the circle or out of order") }
+  prove every at, spoke in points.values() { spoke == audit.accepted[(old audit).count + at] }
+  prove are_in_place(points.values(), Int(quadrant), center.offset)
   var lines = Lines {}
-  for part in parts {
+  for at, part in parts {
+    invariant lines.are_for(run_of(points, 0, part_start(points, at), quadrant), center, layout)
+
+    proof runs_join(
+      points,
+      0,
+      part_start(points, at),
+      part_start(points, at + 1),
+      quadrant,
+      center,
+      layout,
+    )
     lines.text.extend(part.text)
     lines.point_count += part.point_count
   }
@@ -266,14 +281,28 @@ fn format_part(
 
   // The audit is still checking the points, so this says nothing of those that it would refuse.
   claim if are_in_place(points.values(), Int(quadrant), center.offset) {
-    run = points.values()[part_start(points, part)..part_start(points, part + 1)]
-    result.are_for(turn_all(run, Int(quadrant)), center, layout)
+    run = run_of(points, part_start(points, part), part_start(points, part + 1), quadrant)
+    result.are_for(run, center, layout)
   }
 
   var text = List<u8>(), point_count = 0, digits = DecimalWriter(points.width)
   is_origin = center == origin
   start = points.count * part / parts_in_batch
   for at in start..points.count * (part + 1) / parts_in_batch {
+    invariant if are_in_place(points.values(), Int(quadrant), center.offset) {
+      run = run_of(points, start, at, quadrant)
+      text == end_lines(run, center, layout)
+        and point_count == count_for(run, center.offset, layout)
+    }
+
+    spec spoke = turn(points.value_at(at), Int(quadrant))
+    prove run_of(points, at, at + 1, quadrant) == [spoke]
+    prove if are_in_place(points.values(), Int(quadrant), center.offset) {
+      points.values()[at].x > 0 and lands(spoke, center.offset)
+    }
+
+    proof runs_join(points, start, at, at + 1, quadrant, center, layout)
+    proof lines_of_one(spoke, center, layout)
     size = match layout {
       :by_point => 1
       :by_family => mirrors.family_size(
@@ -284,8 +313,7 @@ fn format_part(
 
     if size == 0 { continue }
     if is_origin {
-      prove end_of(turn(points.value_at(at), Int(quadrant)), center)
-        == turn(points.value_at(at), Int(quadrant))
+      prove end_of(spoke, center) == spoke
       format_point(points, at, quadrant, edit digits, edit text)
     } else {
       format_end(points, at, quadrant, center, edit text)
