@@ -248,8 +248,6 @@ fn checked_lines(
   )
 
   if not is_right { panic("a point is off the circle or out of order") }
-  prove every at, spoke in points.values() { spoke == audit.accepted[(old audit).count + at] }
-  prove are_in_place(points.values(), Int(quadrant), center.offset)
   var lines = Lines {}
   for at, part in parts {
     invariant lines.are_for(run_of(points, 0, part_start(points, at), quadrant), center, layout)
@@ -296,11 +294,6 @@ fn format_part(
     }
 
     spec spoke = turn(points.value_at(at), Int(quadrant))
-    prove run_of(points, at, at + 1, quadrant) == [spoke]
-    prove if are_in_place(points.values(), Int(quadrant), center.offset) {
-      points.values()[at].x > 0 and lands(spoke, center.offset)
-    }
-
     proof runs_join(points, start, at, at + 1, quadrant, center, layout)
     proof lines_of_one(spoke, center, layout)
     size = match layout {

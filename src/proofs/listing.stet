@@ -61,7 +61,6 @@ proof fn runs_join(
   spec right = run_of(points, middle, end, quadrant)
   claim has_lines_of_both(run_of(points, start, end, quadrant), left, right, center, layout)
 
-  prove points.values()[start..end] == points.values()[start..middle] + points.values()[middle..end]
   lines_join(
     points.values()[start..middle],
     points.values()[middle..end],
@@ -98,16 +97,11 @@ proof fn lines_join(left: [Point], right: [Point], turns: Int, center: Center, l
   spec all = turn_all(left + right, turns)
   claim has_lines_of_both(all, turn_all(left, turns), turn_all(right, turns), center, layout)
 
-  prove all == turn_all(left, turns) + turn_all(right, turns)
   lines_of_joined(turn_all(left, turns), turn_all(right, turns), center, layout)
 }
 
 proof fn lines_of_joined(left: [Point], right: [Point], center: Center, layout: Layout) {
   claim has_lines_of_both(left + right, left, right, center, layout)
-
-  offset = center.offset
-  prove shown(left + right, offset, layout)
-    == shown(left, offset, layout) + shown(right, offset, layout)
 }
 
 // A spoke lands from the turned offset just if it lands from the true one once it's turned forward.
@@ -184,7 +178,6 @@ proof fn spokes_make_listing(
   shown_spokes_go_around(list, norm, center.offset, layout)
   ends = kept.map(spoke => end_of(spoke, center))
   prove every at, end in ends { spoke_to(end, center) == kept[at] }
-  prove if layout == :by_family { start_families(ends, center) }
 
   lines_of_ends(kept, ends, center, layout)
   prove count_for(list, center.offset, layout)
@@ -238,10 +231,7 @@ proof fn points_make_listing(listing: Listing, n: Fraction, center: Center, layo
 
   count = listing.points.sum(point => layout.size_of(spoke_to(point, center), center.offset))
   match layout {
-    :by_point => {
-      prove count == listing.points.size
-      spokes.count_is_exact(listing.points, n, center)
-    }
+    :by_point => spokes.count_is_exact(listing.points, n, center)
     :by_family => {
       prove count
         == listing.points.sum(point => family_of(spoke_to(point, center), center.offset).size)

@@ -24,11 +24,10 @@ proof fn other_start_lands(steps: Int, start: Int, other: Int, scale: Int) {
   claim divides(scale, steps + other) == (start == other)
   claim divides(scale, -steps + other) == (start + other == 0 or start + other == scale)
 
-  divides_sum(scale, steps + start, other - start)
   divides_sum(scale, steps + start, -steps + other)
 }
 
-// An image ends on the grid just if each mirror that it takes keeps the grid.
+// Which images end on the grid depends only on which mirrors keep the grid.
 proof fn images_land(spoke: Point, offset: Offset) {
   require lands(spoke, offset)
 
@@ -47,6 +46,7 @@ proof fn images_land(spoke: Point, offset: Offset) {
     and lands(Point { x: -y, y: x }, offset) == (rising and falling)
     and lands(Point { x: y, y: -x }, offset) == (rising and falling)
 
+  // In an image, each of the two coordinates can go along either axis.
   other_start_lands(x, offset.x, offset.x, offset.scale)
   other_start_lands(x, offset.x, offset.y, offset.scale)
   other_start_lands(y, offset.y, offset.x, offset.scale)
@@ -79,7 +79,6 @@ proof fn mirrors_decide_start(spoke: Point, sector: Sector, offset: Offset) {
   claim starts_family(spoke, offset) == is_first
 
   images_land(spoke, offset)
-  prove every mirror: Mirror { sector_of(mirror.image(spoke)) == mirror.reflect(sector) }
   if starts_family(spoke, offset) {
     prove every mirror: Mirror {
       if mirror.keeps_grid(offset) { sector <= mirror.reflect(sector) }
@@ -93,9 +92,7 @@ proof fn mirrors_decide_start(spoke: Point, sector: Sector, offset: Offset) {
     prove every other in family_of(spoke, offset) {
       other == spoke or has_smaller_angle(spoke, other)
     } by {
-      prove family_of(spoke, offset).has(other)
       sectors_are_in_order(spoke, other)
-      prove sector <= sector_of(other)
     }
   }
 }

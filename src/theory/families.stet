@@ -54,13 +54,6 @@ pub proof fn center_is_its_own_family(offset: Offset) {
 
   spec zero = Point { x: 0, y: 0 }
   claim family_of(zero, offset).size == 1 and starts_family(zero, offset)
-
-  prove family_of(zero, offset).has(zero)
-  prove every other in family_of(zero, offset) { other == zero } by {
-    prove family_of(zero, offset).has(other)
-  }
-
-  pigeonhole(family_of(zero, offset), other => other, [zero])
 }
 
 proof fn images_in_turn(a: Point, b: Point, image: Point) {
@@ -108,5 +101,4 @@ pub proof fn families_fill_circle(firsts: [Point], spoke: Point, offset: Offset)
   prove every member in members { all.has(member) } by { is_on_its_circle(member) }
   pigeonhole(members, member => member, all)
   is_on_its_circle(spoke)
-  prove all.has(spoke)
 }
