@@ -80,6 +80,27 @@ of an edge, and in fours around the middle of a cell.
     factors: 5^2 / 2
       5 = 2^2 + 1^2
 
+### Families of mirror images
+
+Two points are in one family if mirroring takes one to the other, in one or more of the horizontal,
+vertical and diagonal lines through the center. `points --families` prints one line for each family,
+as `x y k`: its first point in the usual order, and how many points it has.
+
+    $ out/circle points 325 --families
+    18 1 8
+    17 6 8
+    15 10 8
+
+Around a whole center or the middle of a cell, the lines cover the first eighth of the turn, up to
+and including the diagonal. There k is 8, or 4 on a mirror line, or 1 if the radius is 0.
+
+Around any other center, some mirror images miss the grid, and aren't counted. So k is 4, 2 or 1,
+and a family may start later in the turn. The k's still add up to the circle's count.
+
+    $ out/circle points 25/4 --center 1/2,0 --families
+    3 0 2
+    2 2 4
+
 ### Exit codes
 
 The exit code is 1 if there are no points to list or no such circle, 2 if the input is refused, and
@@ -96,6 +117,8 @@ These were measured on four cores.
   the memory, all of it before the first line. So listing a very high power may run out of memory,
   even if a fractional center leaves few of its points.
 - Around another center, each listed point takes about half as long again.
+- `--families` stops after the last family, which for those 26 primes took 6 s. It needs as much
+  memory as the full list.
 - `count` lists nothing. Around a center with a denominator near 1,000, 20 primes with
   exponents near 10¹⁸ took 0.3 s, and 100 took 3 or 4 s.
 - Factoring takes a time that depends on N's second largest prime, and on luck: a few seconds for 20
@@ -108,10 +131,10 @@ These were measured on four cores.
 
 ## What's proved, checked and tested
 
-The claims measure an answer against the whole points that its circle really has, which points.stet
-and spokes.stet in src/theory define without any primes. The rest of that folder proves the number
-theory that they need, including Fermat's and Jacobi's theorems on two squares. src/proofs has the
-lemmas about the code, and src/main.stet has each command's claims.
+The claims measure an answer against the whole points that its circle really has, which points.stet,
+spokes.stet and families.stet in src/theory define without any primes. The rest of that folder proves
+the number theory that they need, including Fermat's and Jacobi's theorems on two squares. src/proofs
+has the lemmas about the code, and src/main.stet has each command's claims.
 
 **Proved,** around any center
 - The factors that are found, over the denominator, multiply back to the N that was read.
@@ -141,11 +164,16 @@ factor the count. That's a published result, and isn't proved here.
 - The primes that are found in N's denominator, and in the center's, account for all of it.
 - A center is in lowest terms.
 - An audit checks each point before it's printed, and the list's length is checked at its end.
+  With `--families`, it's the sum of the k's that's checked.
 
 The audit is proved to refuse every wrong batch of points and no right one, and all that follows it
 is proved too: quadrants, the move to the center, signs, digits and lines. So when `points`
 finishes, every line that it printed is a whole point of the circle, none is repeated, they're in
 order of angle, and there are as many as were predicted. None is missing.†
+
+Picking families from the audited points is proved as well. So when `points --families` finishes,
+each line has a whole point of the circle that's the first of its family, and that family's true
+size. The lines are in order of angle, and no two are of the same family. No family is missing.†
 
 **Only tested**
 - Reading the command line, N and the center, and that N is shown in lowest terms.
@@ -155,5 +183,6 @@ order of angle, and there are as many as were predicted. None is missing.†
   proved to multiply onto the circle, but choosing the products that end on the grid, and the sweep
   that merges them, aren't proved. Lists are compared with a brute force search, and long ones are
   checked with Python's integers.
+- That families start in the first eighth and have 8 or 4 points, around the centers where they do.
 - How a product is written out, the lines after the count and the squared radius, the messages on
   standard error, and which exit code each refusal gets.
