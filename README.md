@@ -139,17 +139,18 @@ has the lemmas about the code, and src/main.stet has each command's claims.
 **Proved,** around any center
 - The factors that are found, over the denominator, multiply back to the N that was read.
 - The count that `count` prints is the circle's true number of points.†
-- A prime that's named for ruling points out is 3 mod 4, its exponent is odd, and if N is whole,
-  that power of it divides N. That's its true exponent in N.† Whichever reason is given, the circle
-  really has no points.†
+- A circle that's said to have no points really has none.†
+- A prime that's named as the reason is 3 mod 4, and the exponent given with it is odd. If N is
+  whole, that power of the prime divides N. Whole or not, it's the prime's true exponent in N.†
 - The circle from `smallest` has the points that were asked for, and the count that's printed is its
   true one. If at least one was asked for, no smaller circle around that center would do, whole or
   fractional.‡ If it says that no circle has that many, none has.
 - Moving the center by whole steps changes neither a circle's true count, nor the distance and angle
   of a point that moves with it.
-- Factoring, counting and searching aren't proved to finish, or never to panic or refuse. All of the
-  above is about the answers that are given. The exit code is only 0 after a whole answer to the
-  command that was read, or help.
+- The exit code is only 0 after a complete answer to the command that was read, or after help.
+
+All of that is about the answers that are given. No command is proved to finish, or never to panic
+or refuse.
 
 † If the factors, or the one that's named, are really prime. Each came from a proved sieve or passed
 the Baillie-PSW test, which is known to be exact below 2⁶⁴. A larger one is only a probable prime.
@@ -161,28 +162,29 @@ factor the count. That's a published result, and isn't proved here.
 **Checked on every run,** which stops with a panic if a check fails
 - Each divisor that's found leaves no remainder, and no factor divides another.
 - Each prime equals the two squares that it's split into.
-- The primes that are found in N's denominator, and in the center's, account for all of it.
+- The primes that are found in a denominator, N's or the center's, leave nothing over.
 - A center is in lowest terms.
-- An audit checks each point before it's printed, and the list's length is checked at its end.
-  With `--families`, it's the sum of the k's that's checked.
+- Before a point is printed: it's whole, it's on the circle, and its angle is past the last one's.
+- After the last line: the list has as many points as were predicted. With `--families`, it's the
+  k's that have to add up to that.
 
-The audit is proved to refuse every wrong batch of points and no right one, and all that follows it
-is proved too: quadrants, the move to the center, signs, digits and lines. So when `points`
-finishes, every line that it printed is a whole point of the circle, none is repeated, they're in
-order of angle, and there are as many as were predicted. None is missing.†
+The code that finds the points isn't proved, so a list relies on those last two checks. The checks
+themselves are proved, and so are picking the families and writing the lines. So when `points` exits
+with 0:
+- Every line is a whole point of the circle, none is repeated, and they're in order of angle.
+- With `--families`, each line has the first point of its family and that family's true size, and no
+  two lines are of the same family.
+- No point is missing, or with `--families`, no family.†
 
-Picking families from the audited points is proved as well. So when `points --families` finishes,
-each line has a whole point of the circle that's the first of its family, and that family's true
-size. The lines are in order of angle, and no two are of the same family. No family is missing.†
+Only the check after the last line would notice a missing point. A list that's cut short, as by
+`head`, never gets that check.
 
 **Only tested**
 - Reading the command line, N and the center, and that N is shown in lowest terms.
 - The prime test, against trial division, an exact test for 64-bit numbers, and published lists of
   primes and pseudoprimes.
-- That valid input gets an answer, and so that the checks above pass. The two tables of pieces are
-  proved to multiply onto the circle, but choosing the products that end on the grid, and the sweep
-  that merges them, aren't proved. Lists are compared with a brute force search, and long ones are
-  checked with Python's integers.
+- That valid input gets an answer, and so that the checks above pass. Lists are compared with a
+  brute force search, and long ones are checked with Python's integers.
 - That families start in the first eighth and have 8 or 4 points, around the centers where they do.
 - How a product is written out, the lines after the count and the squared radius, the messages on
   standard error, and which exit code each refusal gets.
