@@ -49,3 +49,56 @@ No wrong answer and no panic was found. Both bugs are about cost, and need unusu
 - **The open question in NOTES.md stands.** Around a center such as `1/2,0`, `--families` prints lines
   past the first eighth, and a k of 2, or 1 around some others. The ticket allows neither, but
   these lines matched the brute force search, and leaving them out would lose points.
+
+## 2027-01-08, second review, at 0372220
+
+No wrong answer and no panic was found. All three bugs are about cost, and need very long numbers.
+The code hasn't changed since the review above, so its two bugs are still open.
+
+### What was tried
+- 9,000 numbers, multiplied out from known primes of 5 to 12 digits, with powers up to 7. Many had
+  primes of nearly the same size. All were factored rightly, the slowest in 0.5 s.
+- 1,500 circles against a model in Python, with `points`, `--families` and `count`. Most centers had
+  denominators with repeated primes, such as 625, 845 or 1,000, and N had those primes too, to powers
+  of up to 300. The longest list had 442,368 lines.
+- `smallest` on 974 counts, around each of its three kinds of center, against a search of every way
+  to factor the count. They were small, or had only the primes 2, 3 and 5, and went up to 2⁶³.
+- A reader that waits for 130 s, a non-blocking pipe, a terminal, one core, a limit on file size, and
+  stopping and resuming in mid-list. Each gave the whole list, except the limit, which gave code 3.
+- SIGINT, SIGTERM and SIGHUP while factoring, building tables, listing and waiting for a reader. Each
+  ended the command at once.
+- Primes of up to 6,000 digits, squares of primes of up to 2,900, 30,000 terms (36 s), and more odd
+  spellings of numbers and options.
+
+### Bugs
+1. **A power of one ten-digit prime takes minutes to factor, if it's multiplied out.**
+
+       count $(python3 -X int_max_str_digits=0 -c 'print(1000000009**2000)')
+
+   - Right: seconds. N has 18,001 digits and just one prime, and Python finds the root from N's
+     logarithm in 0.01 s. README.md does say that a longer N is slower, and advises a product.
+   - Seen: the right answer, after 182 s. Twice the exponent takes eight times as long: 3 s at 500
+     and 24 s at 1,000. Likewise 65537^20000, multiplied out, took 46 s.
+2. **A very long center needs gigabytes, before the first line.** A center may be of any length.
+
+       points 5 13 17 29 37 41 53 61 73 89 97 101 109 113 137 --center $(printf '1%0100000d' 0),0
+
+   - Right: tens of MB. README.md says that memory grows as the square root of the count, and these
+     131,072 points take 7 MB around the origin. With `2^664000` in place of the center, the lines
+     are twice as long as here, and the first came with 39 MB.
+   - Seen: 6.3 GB, and 27 s before the first line. A center of 10,000 digits took 640 MB.
+3. **High powers of three primes need far more memory than README.md says.**
+   `points '5^1200*13^1200*17^1200' | head -1`
+   - Right: a few hundred MB. No one prime gives most of the points, so README.md's square root
+     should hold. `5^204*13^204*17^204*29^204` also has 7 billion points, with lines a quarter as
+     long, and takes 60 MB.
+   - Seen: 2.9 GB, and 9 s before the first line. Half those exponents took 390 MB, for an eighth of
+     the points.
+
+### Known gaps, for the owner to decide
+- **A power of 10 is a high power of 5, and can use up the machine's memory.** Bug 2's primes times
+  `10^200000`, around the origin, ran for 8 minutes with no output, until the system killed the
+  command at 24 GB. README.md warns that this may happen, but the command itself gives no warning.
+- **Two hard terms that share a prime don't help each other.** With p, q and r primes of 40 digits,
+  and pq and pr multiplied out, `count pq pr` was stopped after 30 s. Their greatest common divisor
+  would give all three primes at once. Nothing promises that.
