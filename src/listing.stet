@@ -174,7 +174,7 @@ fn print_quadrants(circle: Placed, factors: [Power], count: Int, layout: Layout)
   squared_radius = product.multiply_out(factors)
   var offset = center.offset, printed_count = 0
   var sweep = Sweep(Tables(factors, offset), squared_radius, offset.scale)
-  batch_size = batch_words.ceil_div(sweep.width())
+  batch_size = points_in_batch(sweep.width(), center)
   spec var listed = List<Point>()
   for turns, quadrant in Quadrant.all {
     invariant io.printed() == end_lines(listed, center, layout)
@@ -218,6 +218,12 @@ fn print_quadrants(circle: Placed, factors: [Power], count: Int, layout: Layout)
 
   if printed_count != count { panic("the points don't match the predicted count") }
   proof spokes_make_listing(listed, product_of(factors), circle.squared_radius, center, layout)
+}
+
+// A batch's text is held all at once, and a line is as long as its spoke or its center.
+fn points_in_batch(width: Size, center: Center) -> Size {
+  center_width = max(center.corner.x.magnitude.limbs.size, center.corner.y.magnitude.limbs.size)
+  batch_words.ceil_div(max(width, center_width))
 }
 
 // Once every family has its line, the rest of the turn has only their images, and isn't swept.
