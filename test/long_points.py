@@ -1,5 +1,7 @@
 #!/usr/bin/env python3
 """Checks that each digit of a long point takes about as long, whatever its primes are."""
+import random
+
 from measuring import MB, expect_start, name
 
 
@@ -14,3 +16,11 @@ def expect_as_fast(n, usual):
 
 
 expect_as_fast("5*2^15000000", seconds_per_digit("2^15000001"))
+
+# A long part and a short one are multiplied in either order, and at any two lengths.
+draw = random.Random(1)
+usual = seconds_per_digit("2^4000001")
+for long_part in ("2^4000000", "3^2500000", "7^700000*2^2000001"):
+    for short_primes in (1, 2):
+        short_part = draw.sample([5, 13, 10**18 + 9, 2**255 - 19], short_primes)
+        expect_as_fast("*".join([long_part, *map(str, short_part)]), usual)
