@@ -118,7 +118,8 @@ pub inline fn add_product(edit total: [u64], a: [u64], b: [u64]) {
   require a.size <= total.size
   claim has_grown(total, old total, limbs_value(a) * limbs_value(b))
 
-  if min(a.size, b.size) > long_width {
+  // Each word of a makes a pass to the top of the total, so a has to be short, even if b is.
+  if a.size > long_width {
     add_long_product(edit total, a, b)
     return
   }

@@ -52,5 +52,7 @@ test "groups of digits keep their zeros" {
 test "numbers on both sides of the switch to the big library" {
   number = List.filled(each(long_width, long_width + 1), u64.max_value())
   expect_product(number, number, number)
+  expect_product(number, number, number[..1])
+  expect_product(number, number[..1], number)
   expect decimal(number) == Nat.from_limbs(number).decimal()
 }
