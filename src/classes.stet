@@ -41,6 +41,8 @@ fn remainder(n: Integer, scale: Scale) -> Int {
   if n.negative { -size } else { size }
 }
 
+pub fn Class.one(scale: Scale) -> Class { Class.reduced(1, 0, scale) }
+
 // The classes of 1, i, -1 and -i, which turn a point by right angles.
 pub fn units(scale: Scale) -> List<Class> {
   claim result.size == 4 and every at, unit in result { unit.has(points.units()[at], scale) }

@@ -10,6 +10,7 @@ import ./center { Center, Offset, Scale, origin }
 import ./fraction { Fraction }
 import ./mirrors
 import ./placed { Placed, Reason }
+import ./plan { Plan }
 import ./product { Power, product_of }
 import ./sweep { Packed, Sweep }
 import ./tables { Tables }
@@ -173,7 +174,7 @@ fn print_quadrants(circle: Placed, factors: [Power], count: Int, layout: Layout)
   center = circle.center
   squared_radius = product.multiply_out(factors)
   var offset = center.offset, printed_count = 0
-  var sweep = Sweep(Tables(factors, offset), squared_radius, offset.scale)
+  var sweep = Sweep(Tables(Plan(factors, offset)), squared_radius, offset.scale)
   batch_size = points_in_batch(sweep.width(), center)
   spec var listed = List<Point>()
   for turns, quadrant in Quadrant.all {

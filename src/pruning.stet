@@ -4,55 +4,45 @@
 import ./center { Offset, Scale }
 import ./classes { Class }
 
-// `choices` has the classes of each factor's pieces. For each factor, this returns the classes that
-// are worth keeping in its table, once it's been multiplied in.
-pub fn useful_classes(
-  choices: [Set<Class>],
-  goes_in_rows: [Bool],
-  offset: Offset,
-) -> List<Set<Class>> {
-  scale = offset.scale
-  units = Set.of(classes.units(scale))
-  var reached = [units, units], reached_before = List<Set<Class>>()
-  for at, pieces in choices {
-    side = Int(goes_in_rows[at])
-    reached_before.push(reached[side])
-    reached[side] = products(reached[side], pieces, scale)
-  }
+// The number of products in each class. It's a float because a useless class can have any number.
+pub type Counts = Map<Class, F64>
 
-  landing = Set.of([Class.landing(offset)])
-  var wanted = [
-    leading_to(landing, reached[0], reached[1], scale),
-    leading_to(landing, reached[1], reached[0], scale),
-  ]
-
-  var useful = List.filled(choices.size, Set<Class>())
-  for at, pieces in reverse choices {
-    side = Int(goes_in_rows[at])
-    useful[at] = copy wanted[side]
-    wanted[side] = leading_to(useful[at], reached_before[at], pieces, scale)
-  }
-
-  useful
+pub fn counts_of(list: [Class]) -> Counts {
+  var counts = Map<Class, F64>()
+  for class in list { counts.get_or_insert(class, 0.0) += 1.0 }
+  counts
 }
 
-fn products(left: Set<Class>, right: Set<Class>, scale: Scale) -> Set<Class> {
-  var found = Set<Class>()
-  for a in left {
-    for b in right { found.add(a.mul(b, scale)) }
+// A spoke is one piece from each of `choices`, times `fixed`, turned by some right angles. Item k
+// of the result counts the products of the first k choices that are part of a spoke that lands.
+pub fn useful_products(choices: [Counts], fixed: Class, offset: Offset) -> List<Counts> {
+  scale = offset.scale
+  var stages: List<Counts> = [counts_of([Class.one(scale)])]
+  for at, pieces in choices { stages.push(products(stages[at], pieces, scale)) }
+
+  turns = classes.units(scale).map(unit => unit.mul(fixed, scale))
+  stages[choices.size].retain((class, _) => turns.any(turn => class.mul(turn, scale).lands(offset)))
+  for at, pieces in reverse choices {
+    stages[at] = leading_to(stages[at + 1], stages[at], pieces, scale)
+  }
+
+  stages
+}
+
+fn products(left: Counts, right: Counts, scale: Scale) -> Counts {
+  var found = Map<Class, F64>()
+  for a, a_count in left {
+    for b, b_count in right {
+      found.get_or_insert(a.mul(b, scale), 0.0) += a_count * b_count
+    }
   }
 
   found
 }
 
 // The starts that give a goal when they're multiplied by some step.
-fn leading_to(
-  goals: Set<Class>,
-  starts: Set<Class>,
-  steps: Set<Class>,
-  scale: Scale,
-) -> Set<Class> {
+fn leading_to(goals: Counts, starts: Counts, steps: Counts, scale: Scale) -> Counts {
   var kept = copy starts
-  kept.retain(start => steps.any(step => goals.has(start.mul(step, scale))))
+  kept.retain((start, _) => steps.any((step, _) => goals.has(start.mul(step, scale))))
   kept
 }

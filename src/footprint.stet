@@ -1,0 +1,47 @@
+// Estimates how much memory a list needs, in bytes. The estimates are meant to be a little high.
+import ./product { Power }
+
+// Some complex integers: how many there are, and the length of their norm in bits.
+pub data Extent { count: F64, bits: F64 }
+
+// A table, and the one that it's made from by multiplying in its last prime.
+pub data Growth { before: Extent, after: Extent }
+
+// A complex integer's own bytes, with its two allocations and its share of the space for sorting.
+const gaussian_overhead = 160.0
+
+// The allocator rounds a size up by at most this factor.
+const rounding = 1.25
+
+// What the sweep keeps for each row and each column, besides its coordinates.
+const row_overhead = 136.0
+const column_overhead = 56.0
+
+pub fn bits_in(factors: [Power]) -> F64 {
+  factors.sum(factor => {
+    // The bits below the top word make no difference.
+    dropped = max(factor.base.bit_length() - 64, 0)
+    top = factor.base.shr(dropped).to_u64() else panic("64 bits fit in a word")
+    (F64(top).log2() + F64(dropped)) * F64(factor.exponent)
+  })
+}
+
+// Each coordinate has half of the norm's bits, rounded up to a whole word.
+fn Extent.packed_bytes(self) -> F64 { @count * (@bits / 8.0 + 16.0) }
+
+fn Extent.list_bytes(self) -> F64 { @packed_bytes() * rounding + @count * gaussian_overhead }
+
+pub fn Growth.lengthened(self, bits: F64) -> Growth {
+  Growth { ..self, after: Extent { ..@after, bits: @after.bits + bits } }
+}
+
+fn Growth.bytes(self) -> F64 {
+  @before.list_bytes() + @after.list_bytes() + @after.packed_bytes()
+}
+
+// For the two tables, and the sweep through them.
+pub fn of_tables(rows: Growth, columns: Growth) -> F64 {
+  heads = Extent { count: rows.after.count, bits: rows.after.bits + columns.after.bits }
+  overhead = rows.after.count * row_overhead + columns.after.count * column_overhead
+  rows.bytes() + columns.bytes() + heads.packed_bytes() + overhead
+}

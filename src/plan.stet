@@ -1,0 +1,109 @@
+// Shares a circle's primes between the two tables, so that they take little memory. Around a
+// fractional center a prime may give a table fewer entries than it has pieces, so the entries are
+// counted, by class, before any is made.
+import ./center { Offset, Scale }
+import ./classes { Class }
+import ./footprint { Extent, Growth, bits_in }
+import ./naturals { is_less, nat }
+import ./pieces { divides_scale, piece_classes, piece_count }
+import ./product { Power, product_of }
+import ./pruning { Counts, counts_of, useful_products }
+
+// A table's factors, in the order that they're multiplied in. `useful[k]` counts the entries that
+// are worth keeping after the first k.
+pub data Side { factors: List<Power>, useful: List<Counts> }
+
+// The `fixed` factors have just one piece each. They make entries longer, but add none.
+pub data Plan { rows: Side, columns: Side, fixed: List<Power>, scale: Scale }
+
+pub spec fn Plan.norm(self) -> Int {
+  product_of(@rows.factors) * product_of(@columns.factors) * product_of(@fixed)
+}
+
+// `factors` are the prime factors of a circle that has points. Those that divide the center's scale
+// go in the columns, and may come twice.
+pub fn Plan.new(factors: [Power], offset: Offset) -> Plan {
+  claim result.norm() == product_of(factors)
+
+  scale = offset.scale
+  (fixed, order) = line_up(factors, scale)
+  var fixed_class = Class.one(scale)
+  for factor in fixed {
+    fixed_class = fixed_class.mul(piece_classes(factor, scale)[0], scale)
+  }
+
+  // The rows take factors from the front of the line, and the columns take the rest from the back.
+  choices = order.map(factor => counts_of(piece_classes(factor, scale)))
+  rows = Side { factors: order, useful: useful_products(choices, fixed_class, offset) }
+  columns = Side {
+    factors: order.reversed(),
+    useful: useful_products(choices.reversed(), fixed_class, offset),
+  }
+
+  fixed_bits = bits_in(fixed)
+  cuts = List.filled_by(order.count(factor => not divides_scale(factor, scale)) + 1, cut => cut)
+  best = cuts.min_by(
+    cut => table_bytes(rows.growth(cut), columns.growth(order.size - cut), fixed_bits)
+  ) else panic("the columns can take every factor")
+  Plan { rows: rows.first(best), columns: columns.first(order.size - best), fixed, scale }
+}
+
+// Takes out the fixed factors, and puts the others in a line that has two halves with about the
+// same number of products. Those that divide the scale come last.
+fn line_up(factors: [Power], scale: Scale) -> (List<Power>, List<Power>) {
+  claim product_of(result.0) * product_of(result.1) == product_of(factors)
+
+  is_in_front = share_out(factors, scale)
+  var fixed = List<Power>(), front = List<Power>(), back = List<Power>(), last = List<Power>()
+  for at, factor in factors {
+    if divides_scale(factor, scale) {
+      last.push(factor)
+    } else if piece_count(factor, scale) == 1 {
+      fixed.push(factor)
+    } else if is_in_front[at] {
+      front.push(factor)
+    } else {
+      back.push(factor)
+    }
+  }
+
+  (fixed, front + back + last)
+}
+
+// Says which factors go in the front half.
+fn share_out(factors: [Power], scale: Scale) -> List<Bool> {
+  sizes = factors.map(factor => piece_count(factor, scale))
+  is_free = factors.map(factor => not divides_scale(factor, scale))
+
+  // After those that have to go at the back, the largest come first.
+  order = List.filled_by(sizes.size, at => at).sorted_by(at => (is_free[at], -sizes[at]))
+  var is_in_front = List.filled(factors.size, false), front_count = nat(1), back_count = nat(1)
+  for at in order {
+    is_in_front[at] = is_free[at] and is_less(front_count, back_count)
+    edit count = if is_in_front[at] { front_count } else { back_count }
+    count = count.mul(nat(sizes[at]))
+  }
+
+  is_in_front
+}
+
+fn Side.first(self, count: Size) -> Side {
+  Side { factors: @factors[..count], useful: @useful[..count + 1] }
+}
+
+fn Side.extent(self, factor_count: Size) -> Extent {
+  Extent { count: @useful[factor_count].values().sum(), bits: bits_in(@factors[..factor_count]) }
+}
+
+fn Side.growth(self, factor_count: Size) -> Growth {
+  Growth { before: @extent(max(factor_count - 1, 0)), after: @extent(factor_count) }
+}
+
+// The fixed factors go in the table that has fewer entries.
+fn table_bytes(rows: Growth, columns: Growth, fixed_bits: F64) -> F64 {
+  if rows.after.count < columns.after.count {
+    footprint.of_tables(rows.lengthened(fixed_bits), columns)
+  } else {
+    footprint.of_tables(rows, columns.lengthened(fixed_bits))
+  }
+}
