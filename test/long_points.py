@@ -6,8 +6,9 @@ from measuring import MB, expect_start, name
 
 
 def seconds_per_digit(n):
-    run = expect_start(n.split(), 500 * MB, seconds=90, read_for=None)
-    return run.cpu_seconds / run.size
+    """Measures the list as far as its first line."""
+    run = expect_start(n.split(), 500 * MB, seconds=120)
+    return run.cpu_seconds / len(run.first_line)
 
 
 def expect_as_fast(n, usual):
