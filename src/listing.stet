@@ -26,6 +26,9 @@ import ./words { DecimalWriter }
 
 pub type Refusal = no_points(Reason) | too_large
 
+// A longer list could never be finished.
+pub const max_points = 1 << 48
+
 // What each line stands for.
 pub type Layout = by_point | by_family
 
@@ -158,7 +161,7 @@ pub fn print_points(circle: Placed, layout: Layout) {
     :empty(reason) => fail Refusal.no_points(reason)
     :spokes(predicted, factors) => {
       count = predicted.to_integer().to_int() else fail Refusal.too_large
-      if max(count, product.rough_bit_length(factors)) > Size.max_items() { fail Refusal.too_large }
+      if count > max_points { fail Refusal.too_large }
       print_quadrants(circle, factors, count, layout)
     }
   }
@@ -172,9 +175,10 @@ fn print_quadrants(circle: Placed, factors: [Power], count: Int, layout: Layout)
   }
 
   center = circle.center
+  plan = Plan.of(factors, center.offset) else fail Refusal.too_large
   squared_radius = product.multiply_out(factors)
   var offset = center.offset, printed_count = 0
-  var sweep = Sweep(Tables(Plan(factors, offset)), squared_radius, offset.scale)
+  var sweep = Sweep(Tables(plan), squared_radius, offset.scale)
   batch_size = points_in_batch(sweep.width(), center)
   spec var listed = List<Point>()
   for turns, quadrant in Quadrant.all {

@@ -23,6 +23,27 @@ test "points lists a circle, or says why it can't" with scenarios {
   })
 }
 
+test "a list that would take too much memory is refused, but is still counted" with scenarios {
+  with_tool(() => {
+    for arguments in [
+      "5^1000002",
+      "5 13 17 29 37 41 53 61 73 89 97 101 109 113 137 10^200000 --families",
+      "2^100000000000 --center 3,-4",
+    ] {
+      expect run_command("points {arguments}")
+        == refuses(2, "that circle can be counted, but is too large to list")
+    }
+
+    expect run_command("count 5^1000002") == prints([
+      "points: 4000012",
+      "squared radius: 5^1000002",
+      "factors: 5^1000002",
+      "  5 = 2^2 + 1^2",
+    ])
+    expect run_command("smallest 4000012") == run_command("count 5^1000002")
+  })
+}
+
 test "points takes fractions and a center" with scenarios {
   with_tool(() => {
     expect run_command("points 25/4 --center 1/2,0")

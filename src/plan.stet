@@ -13,19 +13,28 @@ import ./pruning { Counts, counts_of, useful_products }
 // are worth keeping after the first k.
 pub data Side { factors: List<Power>, useful: List<Counts> }
 
-// The `fixed` factors have just one piece each. They make entries longer, but add none.
-pub data Plan { rows: Side, columns: Side, fixed: List<Power>, scale: Scale }
+// Only this module can make a plan, so no tables are built without a check of their size.
+pub type Plan {
+  pub readonly rows: Side,
+  pub readonly columns: Side,
+  pub readonly fixed: List<Power>,  // These have one piece each, so they add no entries.
+  pub readonly scale: Scale,
+}
 
 pub spec fn Plan.norm(self) -> Int {
   product_of(@rows.factors) * product_of(@columns.factors) * product_of(@fixed)
 }
 
 // `factors` are the prime factors of a circle that has points. Those that divide the center's scale
-// go in the columns, and may come twice.
-pub fn Plan.new(factors: [Power], offset: Offset) -> Plan {
-  claim result.norm() == product_of(factors)
+// go in the columns, and may come twice. Returns none if the list would take too much memory.
+pub fn Plan.of(factors: [Power], offset: Offset) -> Plan? {
+  claim if result is some(plan) { plan.norm() == product_of(factors) }
 
+  // This comes first, since planning takes a step for each piece.
   scale = offset.scale
+  room = footprint.limit - footprint.of_factors(factors, scale)
+  if room < 0.0 { return none }
+
   (fixed, order) = line_up(factors, scale)
   var fixed_class = Class.one(scale)
   for factor in fixed {
@@ -42,9 +51,10 @@ pub fn Plan.new(factors: [Power], offset: Offset) -> Plan {
 
   fixed_bits = bits_in(fixed)
   cuts = List.filled_by(order.count(factor => not divides_scale(factor, scale)) + 1, cut => cut)
-  best = cuts.min_by(
-    cut => table_bytes(rows.growth(cut), columns.growth(order.size - cut), fixed_bits)
-  ) else panic("the columns can take every factor")
+  bytes =
+    cuts.map(cut => table_bytes(rows.growth(cut), columns.growth(order.size - cut), fixed_bits))
+  best = bytes.find_min_by(size => size) else panic("the columns can take every factor")
+  if bytes[best] > room { return none }
   Plan { rows: rows.first(best), columns: columns.first(order.size - best), fixed, scale }
 }
 
