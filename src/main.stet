@@ -66,7 +66,7 @@ fn list_points(n: Fraction, center: Center, layout: Layout) {
   // Each line is a different point of the circle, they're in order of angle, and they stand for
   // as many as were predicted. Unless the prime test was fooled, that's all of them.
   claim if succeeds {
-    any Placed.of(_, _) returned circle {
+    any Placed.of(_, _, _) returned circle {
       is_listing(io.printed(), n, center, layout, circle.predicted_count())
         and if circle.has_true_primes() {
           circle.predicted_count() == count_around(n, center.offset)
@@ -81,7 +81,7 @@ fn list_points(n: Fraction, center: Center, layout: Layout) {
 
   // The reason that it gives is the one that factoring n turned up.
   claim if fails listing.Refusal.no_points(reason) {
-    any Placed.of(radius, around) returned circle {
+    any Placed.of(radius, around, _) returned circle {
       radius == n
         and around == center
         and circle.points == :empty(reason)
@@ -89,7 +89,7 @@ fn list_points(n: Fraction, center: Center, layout: Layout) {
     }
   }
 
-  found = Placed.of(n, center)
+  found = Placed.of(n, center, most_points: listing.max_points)
   listing.print_points(found, layout)
   proof listing.equal_radii_have_one_listing(
     io.printed(),
@@ -104,7 +104,7 @@ fn list_points(n: Fraction, center: Center, layout: Layout) {
 fn count_points(n: Fraction, center: Center, shows_center: Bool) {
   // Unless the prime test was fooled, the first line has the true count.
   claim if succeeds {
-    any Placed.of(_, _) returned circle {
+    any Placed.of(_, _, _) returned circle {
       io.printed() is some(text)
         and if circle.has_true_primes() {
           count_line(count_around(n, center.offset)).is_prefix_of(text)
@@ -114,7 +114,7 @@ fn count_points(n: Fraction, center: Center, shows_center: Bool) {
 
   // The rest of the summary follows it.
   claim if succeeds {
-    any Placed.of(radius, around) returned circle {
+    any Placed.of(radius, around, _) returned circle {
       radius == n and around == center and print_summary(circle, shows_center) returned _
     }
   }
@@ -230,7 +230,7 @@ fn main() -> u8 {
       cli.Error(mistake) => refuse(:bad_input, "{mistake} (see --help)")
       listing.Refusal(:no_points(reason)) =>
         refuse(:nothing_found, "no points: {summary.explain(reason)}")
-      listing.Refusal(:too_large) =>
+      listing.Refusal(:too_large) | placed.TooManyPoints(_) =>
         refuse(:bad_input, "that circle can be counted, but is too large to list")
       halves.Refusal(:impossible(count, middle, spot)) => {
         place = if middle == origin { "the origin" } else { "{middle}" }

@@ -4,6 +4,7 @@ part proofs/placed
 import big { Nat }
 import ./center { Center, Offset, Scale }
 import ./circle { Circle, are_prime }
+import ./crowding
 import ./factoring { divide_out }
 import ./fraction { Fraction }
 import ./naturals { exact_quotient, is_one, modulo, nat }
@@ -60,7 +61,10 @@ pub spec fn Placed.has_true_primes(self) -> Bool {
   @squared_radius.top() == 0 or are_prime(@squared_radius.numerator)
 }
 
-pub fn Placed.of(n: Fraction, center: Center) -> Placed {
+pub data TooManyPoints {}
+
+// If the circle has more than `most_points`, this may fail, to save the time of counting them.
+pub fn Placed.of(n: Fraction, center: Center, most_points: Int? = none) -> Placed {
   claim if succeeds { result.squared_radius.equals(n) and result.center == center }
   claim if succeeds { result.has_tested_primes() }
 
@@ -105,9 +109,26 @@ pub fn Placed.of(n: Fraction, center: Center) -> Placed {
     :factored(factors) => {
       factored = Fraction { numerator: without(factors, denominator), denominator }
       prove factored.top() == reduced.top() > 0
+      if most_points is some(most) and is_plainly_over(factored, center.offset, most) {
+        fail TooManyPoints {}
+      }
+
       Placed.of_primes(factored, center)
     }
   }
+}
+
+fn is_plainly_over(n: Fraction, offset: Offset, count: Int) -> Bool {
+  if offset.is_whole() { return false }  // Its exact count is just as quick.
+  stretch = stretch_of(n, offset) else return false
+  factors = n.numerator + factor_stretch(stretch, offset.scale)
+  crowding.least_count(factors, offset) > F64(count)
+}
+
+// A spoke's squared length is n times the scale squared, and it has to be whole. This returns that
+// length over n's numerator.
+fn stretch_of(n: Fraction, offset: Offset) -> Nat? {
+  exact_quotient(nat(offset.scale * offset.scale), n.denominator)
 }
 
 // The denominator's copies of the prime were added to its exponent, and should have been taken off.
@@ -182,9 +203,8 @@ pub fn Placed.of_primes(n: Fraction, center: Center) -> Placed {
     result.predicted_count() == count_around(n, center.offset)
   }
 
-  // A spoke's squared length is n times the scale squared, and it has to be whole.
   offset = center.offset
-  stretch = exact_quotient(nat(offset.scale * offset.scale), n.denominator) else {
+  stretch = stretch_of(n, offset) else {
     proof denominator_divides_area(n, offset)
     return Placed.empty(n, center, :misses_grid)
   }
