@@ -41,3 +41,6 @@ for prime_count, copies in [(800, 1), (200, 5), (30, 40), (3, 500), (1, 2000)]:
 
 # A power of one prime that's beyond rho.
 check({draw_prime(10**13, 10**14): draw.randint(250, 300)})
+
+# Rho and the prime test would each take a minute over this one.
+check({1000000009: 2000})
