@@ -44,3 +44,11 @@ check({draw_prime(10**13, 10**14): draw.randint(250, 300)})
 
 # Rho and the prime test would each take a minute over this one.
 check({1000000009: 2000})
+
+# Powers of that length, of primes of each size up to 20 digits. An exponent that's prime is the
+# hardest, since there's only one root to find.
+for prime in (5, 65521, 65537, 10**7 + 121, 10**12 + 61, 10**15 + 37, 2**64 - 59, 10**20 - 11):
+    most = int(18001 / math.log10(prime))
+    prime_exponent = next(e for e in range(most, 0, -1) if all(e % d for d in range(2, e)))
+    for exponent in (prime_exponent, draw.randint(most - 100, most)):
+        check({prime: exponent})
