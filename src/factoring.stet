@@ -3,10 +3,11 @@ part proofs/factoring
 
 import big { Nat, power }
 import ./ecm
-import ./naturals { divide, exact_root, is_less, is_one, modulo, modulo_word, nat }
+import ./naturals { divide, is_less, is_one, modulo, modulo_word, nat }
 import ./primes
 import ./product { Power, is_rising, product_of }
 import ./rho
+import ./roots { exact_root }
 import ./theory/divisors { divides, exponent_in, is_prime }
 
 // Rho is the quicker method for factors of up to about ten digits.
@@ -203,9 +204,10 @@ fn try_to_split(term: Power, attempts: Int) -> List<Power>? {
 
   n = term.base
   match attempts {
-    // This costs no more than the prime test that it may save, which is slow on a long number.
-    0 => split_at(term, try rho.find_divisor(n, longest_lap: n.bit_length() / 4))
-    1 => split_perfect_power(term) else split_at(term, try rho.find_divisor(n, longest_rho_lap))
+    // These cost no more than the prime test that they may save, which is slow on a long number.
+    0 => split_perfect_power(term)
+      else split_at(term, try rho.find_divisor(n, longest_lap: n.bit_length() / 4))
+    1 => split_at(term, try rho.find_divisor(n, longest_rho_lap))
     else => split_at(term, try ecm.find_divisor(n, round: attempts - 2))
   }
 }

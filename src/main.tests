@@ -1,6 +1,7 @@
 // These tests run the real main on a simulated machine.
 import server/scenarios { CommandResult, run_command, start_command }
 import ./helpers { points_by_search }
+import ./naturals { nat }
 
 fn with_tool(scene: fn()) { scenarios.run(main, autostart: false, scene) }
 
@@ -54,6 +55,30 @@ test "points takes fractions and a center" with scenarios {
     expect run_command("points 0 --center 1/2,0") == refuses(1, "no points: {misses_grid}")
     expect run_command("points 25/3")
       == refuses(1, "no points: the prime 3 is 3 mod 4, and its exponent (-1) is odd")
+  })
+}
+
+test "points lists long coordinates, from a far center or a long radius" with scenarios {
+  with_tool(() => {
+    (across, down) = (nat(10).pow(60).to_integer(), nat(10).pow(45).to_integer().neg())
+    near = [(3, 0), (2, 2), (-1, 2), (-2, 0), (-1, -2), (2, -2)]
+    expect run_command("points 25/4 --center {across.mul_int(2).add_int(1)}/2,{down}").stdout
+      == near.map(((x, y)) => "{across.add_int(x)} {down.add_int(y)}\n").join("")
+
+    unit = nat(2).pow(150).mul(nat(3).pow(20)).to_integer()
+    expect run_command("points 5*2^301*3^40").stdout
+      == points_by_search(10).map(((x, y)) => "{unit.mul_int(x)} {unit.mul_int(y)}\n").join("")
+  })
+}
+
+test "count takes a prime's power that's multiplied out" with scenarios {
+  with_tool(() => {
+    expect run_command("count {nat(1000000009).pow(2000)}") == prints([
+      "points: 8004",
+      "squared radius: 1000000009^2000",
+      "factors: 1000000009^2000",
+      "  1000000009 = 31400^2 + 3747^2",
+    ])
   })
 }
 

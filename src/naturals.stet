@@ -1,5 +1,5 @@
 // Operations on whole numbers of any size that the big library doesn't have.
-import big { Nat, power }
+import big { Nat }
 import ./words
 
 pub fn nat(n: Int) -> Nat {
@@ -32,17 +32,3 @@ pub fn modulo(n: Nat, modulus: Nat) -> Nat { divide(n, modulus).remainder }
 
 // Unlike `modulo`, this allocates nothing.
 pub fn modulo_word(n: Nat, modulus: u64) -> u64 { words.remainder(n.limbs, modulus) }
-
-// Returns the number whose `degree`th power is n, if there is one. It's found a bit at a time.
-pub fn exact_root(n: Nat, degree: Size) -> Nat? {
-  require degree > 0
-  claim if result is some(found) { power(found.value(), degree) == n.value() }
-
-  var root = nat(0)
-  for bit in reverse 0..n.bit_length().ceil_div(degree) {
-    larger = root.add(nat(1).shl(bit))
-    if not is_less(n, larger.pow(degree)) { root = larger }
-  }
-
-  if root.pow(degree) == n { root } else { none }
-}
