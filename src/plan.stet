@@ -55,7 +55,17 @@ pub fn Plan.of(factors: [Power], offset: Offset) -> Plan? {
     cuts.map(cut => table_bytes(rows.growth(cut), columns.growth(order.size - cut), fixed_bits))
   best = bytes.find_min_by(size => size) else panic("the columns can take every factor")
   if bytes[best] > room { return none }
+  proof ends_make_the_line(order, best)
   Plan { rows: rows.first(best), columns: columns.first(order.size - best), fixed, scale }
+}
+
+proof fn ends_make_the_line(line: [Power], cut: Int) {
+  require 0 <= cut <= line.size
+  claim product_of(line[..cut]) * product_of(line.reversed()[..line.size - cut]) == product_of(line)
+
+  product.product_of_joined(line[..cut], line[cut..])
+  prove line.reversed()[..line.size - cut] == line[cut..].reversed()
+  product.product_of_reversed(line[cut..])
 }
 
 // Takes out the fixed factors, and puts the others in a line that has two halves with about the
@@ -66,6 +76,9 @@ fn line_up(factors: [Power], scale: Scale) -> (List<Power>, List<Power>) {
   is_in_front = share_out(factors, scale)
   var fixed = List<Power>(), front = List<Power>(), back = List<Power>(), last = List<Power>()
   for at, factor in factors {
+    invariant product_of(fixed) * product_of(front) * product_of(back) * product_of(last)
+      == product_of(factors[..at])
+
     if divides_scale(factor, scale) {
       last.push(factor)
     } else if piece_count(factor, scale) == 1 {
@@ -77,6 +90,8 @@ fn line_up(factors: [Power], scale: Scale) -> (List<Power>, List<Power>) {
     }
   }
 
+  proof product.product_of_joined(front, back)
+  proof product.product_of_joined(front + back, last)
   (fixed, front + back + last)
 }
 

@@ -33,6 +33,18 @@ pub proof fn product_of_joined(left: [Power], right: [Power]) {
   claim product_of(left + right) == product_of(left) * product_of(right)
 }
 
+pub proof fn product_of_reversed(powers: [Power]) {
+  decreases powers.size
+  claim product_of(powers.reversed()) == product_of(powers)
+
+  if powers.last() is some(last) {
+    front = powers[..powers.size - 1]
+    product_of_reversed(front)
+    prove powers.reversed() == [last] + front.reversed()
+    product_of_joined([last], front.reversed())
+  }
+}
+
 pub proof fn product_around(powers: [Power], at: Int) {
   require 0 <= at < powers.size
   claim product_of(powers) == powers[at].value() * product_of(powers[..at] + powers[at + 1..])

@@ -75,7 +75,13 @@ fn finished(take table: List<Gaussian>, multiplier: Gaussian) -> List<Gaussian> 
     any entry in old table { point.norm() == entry.norm() * multiplier.norm() }
   }
 
-  for edit entry in table { entry = entry.mul(multiplier).in_first_quadrant() }
+  for at in 0..table.size {
+    invariant table.size == (old table).size and table[at..] == (old table)[at..]
+    invariant every k in 0..at { table[k].norm() == (old table)[k].norm() * multiplier.norm() }
+
+    table[at] = table[at].mul(multiplier).in_first_quadrant()
+  }
+
   table.sort_with(is_lower)
   table
 }
