@@ -64,7 +64,6 @@ proof fn ends_make_the_line(line: [Power], cut: Int) {
   claim product_of(line[..cut]) * product_of(line.reversed()[..line.size - cut]) == product_of(line)
 
   product.product_of_joined(line[..cut], line[cut..])
-  prove line.reversed()[..line.size - cut] == line[cut..].reversed()
   product.product_of_reversed(line[cut..])
 }
 
@@ -90,7 +89,6 @@ fn line_up(factors: [Power], scale: Scale) -> (List<Power>, List<Power>) {
     }
   }
 
-  proof product.product_of_joined(front, back)
   proof product.product_of_joined(front + back, last)
   (fixed, front + back + last)
 }

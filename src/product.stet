@@ -40,7 +40,6 @@ pub proof fn product_of_reversed(powers: [Power]) {
   if powers.last() is some(last) {
     front = powers[..powers.size - 1]
     product_of_reversed(front)
-    prove powers.reversed() == [last] + front.reversed()
     product_of_joined([last], front.reversed())
   }
 }

@@ -76,7 +76,6 @@ fn finished(take table: List<Gaussian>, multiplier: Gaussian) -> List<Gaussian> 
   }
 
   for at in 0..table.size {
-    invariant table.size == (old table).size and table[at..] == (old table)[at..]
     invariant every k in 0..at { table[k].norm() == (old table)[k].norm() * multiplier.norm() }
 
     table[at] = table[at].mul(multiplier).in_first_quadrant()
