@@ -3,7 +3,7 @@
 
 The largest list of each shape that isn't refused has to stay within 4 GB, and has to be at least as
 large as one that used to take 1 GB. Run it with the built program's path in PROGRAM, and optionally
-the names of some shapes. They take about half an hour in all.
+the names of some shapes. They take about an hour in all.
 """
 import math
 import os
@@ -62,7 +62,7 @@ shapes = {
         lambda e: through_origin([(2, 1, e), (3, 2, e), (4, 1, e)], 997), 900, 10**5
     ),
     "thinned-primes": (
-        lambda n: through_origin(alike(n, 2, 101, 101) + alike(20, 10**6, 1, 101), 101), 22, 50
+        lambda n: through_origin(alike(n, 2, 101, 101) + alike(20, 10**6 + 4, 1, 101), 101), 40, 50
     ),
 }
 

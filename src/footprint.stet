@@ -12,11 +12,11 @@ pub data Extent { count: F64, bits: F64 }
 // A table, and the one that it's made from by multiplying in its last prime.
 pub data Growth { before: Extent, after: Extent }
 
-// A complex integer's own bytes, with its two allocations and its share of the space for sorting.
-const gaussian_overhead = 160.0
+// A complex integer's own bytes, besides its words, and its share of the space for sorting.
+const gaussian_overhead = 100.0
 
-// The allocator rounds a size up by at most this factor.
-const rounding = 1.25
+// The allocator rounds a size up by as much as a quarter, and leaves some gaps.
+const rounding = 1.35
 
 // The program, its arguments, the counts by class, and a batch of short lines.
 const base_bytes = 150e6
