@@ -1,13 +1,7 @@
 # Notes
 
 ## Open questions
-- What should `--families` print around a center that's neither whole nor the middle of a cell? The
-  ticket asks for one line for each family, with any `--center`. It also says that the lines cover
-  the first eighth of the turn, and that k is 8 or 4. Around such a center these can't all hold, since
-  some mirror images miss the grid: `points 25/4 --center 1/2,0` has a family of 2 at 0°, and one of 4
-  that starts at 53°. Stopping at the diagonal would lose points, against rule 3. So every family
-  gets its line, at whatever angle, and k counts its whole points, which may be 2 or 1. The other
-  choice would be to refuse those centers.
+None.
 
 ## Rules that must always hold
 These hold around any center.
@@ -24,6 +18,8 @@ These hold around any center.
    order.
 9. Each family has exactly one line, which gives its first point and its number of whole points. So
    for rule 3, it's those numbers that add up to the predicted count.
+10. `points` lists a circle within 4 GB, or refuses it before printing anything. The estimate in
+    src/footprint.stet decides, so run slow/limit.py after changing what a list keeps in memory.
 
 ## Other rules
 - A product's terms needn't be prime or in order, and may have spaces around them, as may its
@@ -36,6 +32,7 @@ These hold around any center.
 - A numerator of over 1,000 digits is shown as a product, which the commands accept as input. A
   denominator is always shown in digits.
 - Each exponent, each prime's exponent in N, and the count given to `smallest` have to be below 2^63.
-- `points` refuses a circle with over 2^48 points, or a squared radius of over about 2^48 bits.
-  `count` accepts both. With `--families`, the limit is still on points and not on lines.
+- A circle with no points is never refused as too large, however large it is.
+- `points` also refuses any circle with over 2^48 points. With `--families`, that limit is still on
+  points and not on lines.
 - If the reader closes the pipe, as `head` does, the command ends quietly with 141.

@@ -111,11 +111,22 @@ the system kills the command first.
 
 These were measured on four cores.
 
-- Points are printed as they're found. The 268 million points of a product of 26 primes (15 GB) took
-  36 s and 15 MB. Memory grows as the square root of the count, unless most of the points come from
-  one prime's power: `5^30000` prints 2.5 GB and needs 630 MB. Twice that exponent needs four times
-  the memory, all of it before the first line. So listing a very high power may run out of memory,
-  even if a fractional center leaves few of its points.
+- No list takes over 4 GB. `points` estimates a list's memory from N's primes, and if that's more, it
+  refuses with exit code 2 before any line, within seconds of factoring N. That goes for any center,
+  and for `--families`. The estimate errs on the high side, so a list that would take 1.3 GB or more
+  may be refused too. `count` and `smallest` have no such limit.
+- Points are printed as they're found, from two tables whose products they are. So memory goes as
+  the tables' length times the length of a point. With many primes, each table has about the square
+  root of the count: the 268 million points of a product of 26 primes (15 GB) took 36 s and 15 MB.
+- A prime's power isn't shared between the tables, so a few high powers need far more, all of it
+  before the first line. `5^30000` prints 2.5 GB and needs 630 MB, twice that exponent is refused,
+  and `5^1200*13^1200*17^1200` needs 2.9 GB. A power of 10 is a power of 5 too.
+- Around a fractional center, the tables only keep what leads to a whole point. They're usually near
+  the square root of the count there too, but for some circles they're nearly as long as the list.
+  A high power needs its memory even if the center leaves few of its points.
+- A very long N needs about 20 times its own size, however few points it has. `2^15000001` took 7 s
+  and 50 MB, and powers of 2 are refused from about `2^680000000`.
+- A far center takes little memory: 131,072 points around one of 100,000 digits needed under 20 MB.
 - Around another center, each listed point takes about half as long again.
 - `--families` stops after the last family, which for those 26 primes took 6 s. It needs as much
   memory as the full list.
@@ -124,6 +135,7 @@ These were measured on four cores.
 - Factoring takes a time that depends on N's second largest prime, and on luck: a few seconds for 20
   digits, ten or twenty for 25, and steeply more beyond. That's for an N of about 60 digits, and
   longer is slower. Multiplied out, 800 five-digit primes took 1 s, and 100 ten-digit ones 14 s.
+  A power of one prime is quick: the 18,001 digits of 1000000009^2000 took 0.1 s.
 - Factoring never gives up, so give N as a product if you can. The terms share the time, so a
   hard one doesn't hide a prime in another that rules points out. N's denominator is factored too,
   once anything that it shares with the numerator has been canceled.
@@ -185,6 +197,8 @@ Only the check after the last line would notice a missing point. A list that's c
   primes and pseudoprimes.
 - That valid input gets an answer, and so that the checks above pass. Lists are compared with a
   brute force search, and long ones are checked with Python's integers.
+- The limit on memory, and that a circle that's refused as too large really is. slow/limit.py, which
+  the gate doesn't run, measures the largest list of each of 13 shapes that isn't refused.
 - That families start in the first eighth and have 8 or 4 points, around the centers where they do.
 - How a product is written out, the lines after the count and the squared radius, the messages on
   standard error, and which exit code each refusal gets.
