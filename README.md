@@ -111,22 +111,22 @@ the system kills the command first.
 
 These were measured on four cores.
 
-- No list takes over 4 GB. `points` estimates a list's memory from N's primes, and if that's more, it
-  refuses with exit code 2 before any line, within seconds of factoring N. That goes for any center,
-  and for `--families`. The estimate errs on the high side, so a list that would take 1.3 GB or more
-  may be refused too. `count` and `smallest` have no such limit.
+- No list takes over 4 GB. `points` estimates a list's memory from N's primes, and if that's more,
+  it refuses with exit code 2 before any line, within seconds of factoring N. That goes for any
+  center, and for `--families`. The estimate errs on the high side, so a list that would take 1.3 GB
+  or more may be refused too. `count` and `smallest` have no such limit.
 - Points are printed as they're found, from two tables whose products they are. So memory goes as
   the tables' length times the length of a point. With many primes, each table has about the square
-  root of the count: the 268 million points of a product of 26 primes (15 GB) took 36 s and 15 MB.
+  root of the count: the 268 million points of a product of 26 primes (15 GB) took 39 s and 21 MB.
 - A prime's power isn't shared between the tables, so a few high powers need far more, all of it
-  before the first line. `5^30000` prints 2.5 GB and needs 630 MB, twice that exponent is refused,
-  and `5^1200*13^1200*17^1200` needs 2.9 GB. A power of 10 is a power of 5 too.
+  before the first line. `5^30000` prints 2.5 GB and needs 660 MB, twice that exponent is refused,
+  and `5^1200*13^1200*17^1200` needs 3 GB. A power of 10 is a power of 5 too.
 - Around a fractional center, the tables only keep what leads to a whole point. They're usually near
   the square root of the count there too, but for some circles they're nearly as long as the list.
   A high power needs its memory even if the center leaves few of its points.
 - A very long N needs about 20 times its own size, however few points it has. `2^15000001` took 7 s
   and 50 MB, and powers of 2 are refused from about `2^680000000`.
-- A far center takes little memory: 131,072 points around one of 100,000 digits needed under 20 MB.
+- A far center takes little memory: 131,072 points around one of 100,000 digits needed about 20 MB.
 - Around another center, each listed point takes about half as long again.
 - `--families` stops after the last family, which for those 26 primes took 6 s. It needs as much
   memory as the full list.
