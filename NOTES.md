@@ -1,25 +1,19 @@
 # Notes
 
-## Open questions
-None.
-
 ## Rules that must always hold
 These hold around any center.
 1. Every listed point is whole, and lies exactly on the circle.
-2. No point is listed twice.
-3. No point is missing: the list is as long as the count predicted from the prime factors.
-4. The points come in order of angle around the center, however close two of them are.
-5. When there are no points, a prime that's named really makes them impossible.
-6. The circle that's called the smallest has the points that were asked for. If that's at least one,
+2. A list stands for each of the circle's points exactly once, and so for as many as the prime
+   factors predict. A line stands for its own point. With `--families`, it stands for a whole
+   family, and gives that family's first point and its number of whole points.
+3. The lines come in order of angle around the center, however close two of their points are.
+4. When there are no points, a prime that's named really makes them impossible.
+5. The circle that's called the smallest has the points that were asked for. If that's at least one,
    no smaller circle around that center has, even with a fractional squared radius.
-7. Moving the center by whole steps moves every point by those steps, and changes neither their
+6. Moving the center by whole steps moves every point by those steps, and changes neither their
    order, their count nor the smallest squared radius.
-8. With `--families`, each line's point is one that's listed without it, and the lines keep that
-   order.
-9. Each family has exactly one line, which gives its first point and its number of whole points. So
-   for rule 3, it's those numbers that add up to the predicted count.
-10. `points` lists a circle within 4 GB, or refuses it before printing anything. The estimate in
-    src/footprint.stet decides, so run slow/limit.py after changing what a list keeps in memory.
+7. `points` lists a circle within 4 GB, or refuses it before printing anything. That rests on the
+   estimate in src/footprint.stet, so run slow/limit.py after changing what a list keeps in memory.
 
 ## Other rules
 - A product's terms needn't be prime or in order, and may have spaces around them, as may its
@@ -33,6 +27,5 @@ These hold around any center.
   denominator is always shown in digits.
 - Each exponent, each prime's exponent in N, and the count given to `smallest` have to be below 2^63.
 - A circle with no points is never refused as too large, however large it is.
-- `points` also refuses any circle with over 2^48 points. With `--families`, that limit is still on
-  points and not on lines.
+- `points` refuses any circle with over 2^48 points, however few families they make.
 - If the reader closes the pipe, as `head` does, the command ends quietly with 141.
