@@ -45,13 +45,29 @@ test "a list that would take too much memory is refused, but is still counted" w
   })
 }
 
+test "a circle without points says so before it can be refused as too large" with scenarios {
+  with_tool(() => {
+    expect run_command("points 2^100000000000*5^1000002*7")
+      == refuses(1, "no points: the prime 7 is 3 mod 4, and its exponent (1) is odd")
+    for n in ["5^9223372036854775807", "5^9223372036854775807/9", "13^1000000000000000000/2"] {
+      expect run_command("points {n} --center 1/3,0") == refuses(1, "no points: {misses_grid}")
+    }
+
+    expect run_command("points 13^1000000000000000000/9 --center 1/3,0")
+      == refuses(2, "that circle can be counted, but is too large to list")
+  })
+}
+
 test "points takes fractions and a center" with scenarios {
   with_tool(() => {
     expect run_command("points 25/4 --center 1/2,0")
       == prints(["3 0", "2 2", "-1 2", "-2 0", "-1 -2", "2 -2"])
     expect run_command("points 25/2 25/9 --center -5/6,13/6")
       == prints(["5 3", "0 8", "-6 5", "-5 -2", "2 -3"])
+    expect run_command("points 2*3^2*5^2*13*17 --center 1/5,2/5")
+      == prints(["74 307", "-298 103", "50 -311", "236 -209"])
     expect run_command("points --center=-3,8/2 0") == prints(["-3 4"])
+    expect run_command("points 0/7 --center -3,8/2") == prints(["-3 4"])
     expect run_command("points 0 --center 1/2,0") == refuses(1, "no points: {misses_grid}")
     expect run_command("points 25/3")
       == refuses(1, "no points: the prime 3 is 3 mod 4, and its exponent (-1) is odd")
@@ -101,6 +117,8 @@ test "--families prints a line for each family of mirror images" with scenarios 
 test "--families loses no point where some mirror images miss the grid" with scenarios {
   with_tool(() => {
     expect run_command("points 25/4 --center 1/2,0 --families") == prints(["3 0 2", "2 2 4"])
+    expect run_command("points 625/4 --center 0,-1/2 --families")
+      == prints(["12 3 4", "10 7 4", "0 12 2"])
     expect run_command("points 25/9 --center 0,1/3 --families") == prints(["0 2 1", "-1 -1 2"])
     expect run_command("points 25/2 25/9 --center -5/6,13/6 --families")
       == prints(["5 3 2", "-6 5 2", "-5 -2 1"])
@@ -213,6 +231,12 @@ test "count says why a fraction or a center leaves no points" with scenarios {
       "squared radius: 25/3",
       "reason: the prime 3 is 3 mod 4, and its exponent (-1) is odd",
     ])
+    expect run_command("count 11*65/343 --center 1/7,0") == prints([
+      "points: 0",
+      "squared radius: 715/343",
+      "center: 1/7,0",
+      "reason: the prime 7 is 3 mod 4, and its exponent (-3) is odd",
+    ])
     expect run_command("count 5^2000*13/75").stdout.lines()[1] == "squared radius: 5^1998 * 13/3"
   })
 }
@@ -240,6 +264,13 @@ test "smallest takes a center in halves" with scenarios {
       "factors: 5^2 * 13 / 4",
       "  5 = 2^2 + 1^2",
       "  13 = 3^2 + 2^2",
+    ])
+    expect run_command("smallest 10 --center 0,-1/2") == prints([
+      "points: 10",
+      "squared radius: 625/4",
+      "center: 0,-1/2",
+      "factors: 5^4 / 4",
+      "  5 = 2^2 + 1^2",
     ])
     for (count, n, middle) in [
       (12, "25/2", "1/2,1/2"),
