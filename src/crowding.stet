@@ -1,7 +1,7 @@
 // Finds a quick lower bound on the number of spokes that end on the grid. Counting them exactly can
 // take minutes, when the count has thousands of digits.
 import ./center { Offset, Scale }
-import ./circle { kind }
+import ./factorization { kind }
 import ./classes { Class }
 import ./pieces { divides_scale, piece_classes }
 import ./product { Power }

@@ -5,7 +5,7 @@
 part proofs/halves
 
 import ./center { Center, Offset }
-import ./circle { Circle }
+import ./factorization { Factorization }
 import ./fraction { Fraction }
 import ./naturals { nat }
 import ./placed { Placed }
@@ -71,7 +71,7 @@ pub fn with_exactly(count: PointCount, center: Center) -> Placed {
     smallest.with_exactly(i128(count) * spot.thinning)
   }
 
-  circle = found else {
+  original = found else {
     prove every n: Fraction { count_around(n, center.offset) != count } by {
       has_an_original(n, spot, center.offset)
     }
@@ -79,7 +79,7 @@ pub fn with_exactly(count: PointCount, center: Center) -> Placed {
     fail Refusal.impossible(count, center, spot)
   }
 
-  best = shrink(circle, spot, center)
+  best = shrink(original, spot, center)
   prove every n: Fraction {
     if test_is_exact_on_words()
         and n.is_below(best.squared_radius)
@@ -87,13 +87,7 @@ pub fn with_exactly(count: PointCount, center: Center) -> Placed {
       count_around(n, center.offset) != count
     }
   } by {
-    rival_has_a_smaller_original(
-      n,
-      best.squared_radius,
-      circle.squared_radius(),
-      spot,
-      center.offset,
-    )
+    rival_has_a_smaller_original(n, best.squared_radius, original.number(), spot, center.offset)
     if count == 0 { copy_has_its_count(n, n.top(), spot, center.offset) }
   }
 
@@ -115,19 +109,13 @@ pub fn with_at_least(count: PointCount, center: Center) -> Placed {
   if count <= Int(spot == :grid_point) { return Placed.of_radius_zero(center) }
 
   // The radius isn't 0, so the origin's circle has at least four points.
-  circle = smallest.with_at_least(max(i128(count) * spot.thinning, 4))
-  best = shrink(circle, spot, center)
+  original = smallest.with_at_least(max(i128(count) * spot.thinning, 4))
+  best = shrink(original, spot, center)
   prove every n: Fraction {
     if n.is_below(best.squared_radius) { count_around(n, center.offset) < count }
   } by {
     has_an_original(n, spot, center.offset)
-    rival_has_a_smaller_original(
-      n,
-      best.squared_radius,
-      circle.squared_radius(),
-      spot,
-      center.offset,
-    )
+    rival_has_a_smaller_original(n, best.squared_radius, original.number(), spot, center.offset)
   }
 
   best
@@ -137,27 +125,26 @@ spec fn is_copy(n: Fraction, original: Int, spot: Spot) -> Bool {
   n.top() * spot.denominator == original * n.bottom()
 }
 
-fn shrink(circle: Circle, spot: Spot, center: Center) -> Placed {
-  proved require Spot.of(center.offset) == spot,
-    circle.predicted_count() == count_on(circle.squared_radius())
-  proved require has_only_split_primes(circle)
-    or (spot == :grid_point and circle is not :factored(_))
-  claim is_copy(result.squared_radius, circle.squared_radius(), spot)
+fn shrink(original: Factorization, spot: Spot, center: Center) -> Placed {
+  proved require Spot.of(center.offset) == spot, original.ways() == count_on(original.number())
+  proved require has_only_split_primes(original)
+    or (spot == :grid_point and original is not :complete(_))
+  claim is_copy(result.squared_radius, original.number(), spot)
   claim has_true_count(result, center)
-    and result.predicted_count() * spot.thinning == circle.predicted_count()
+    and result.predicted_count() * spot.thinning == original.ways()
 
-  proof split_primes_are_odd(circle, spot)
+  proof split_primes_are_odd(original, spot)
   denominator = nat(spot.denominator)
-  shrunken = match circle {
-    :origin => Placed.of_radius_zero(center)
-    :empty(obstacle, numerator) => Placed.empty(
+  shrunken = match original {
+    :zero => Placed.of_radius_zero(center)
+    :stopped(obstacle, numerator) => Placed.empty(
       Fraction { numerator, denominator },
       center,
       :obstacle(obstacle.base, obstacle.exponent),
     )
-    :factored(numerator) => Placed.of_primes(Fraction { numerator, denominator }, center)
+    :complete(numerator) => Placed.of_primes(Fraction { numerator, denominator }, center)
   }
 
-  proof copy_has_its_count(shrunken.squared_radius, circle.squared_radius(), spot, center.offset)
+  proof copy_has_its_count(shrunken.squared_radius, original.number(), spot, center.offset)
   shrunken
 }

@@ -1,7 +1,7 @@
 // The complex integers whose norm is one power of a prime. Each spoke is a product of such pieces.
 import big { power }
 import ./center { Scale }
-import ./circle { kind }
+import ./factorization { kind }
 import ./classes { Class }
 import ./gaussian { Gaussian }
 import ./naturals { modulo, nat }

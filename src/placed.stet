@@ -3,7 +3,7 @@ part proofs/placed
 
 import big { Nat }
 import ./center { Center, Offset, Scale }
-import ./circle { Circle, are_prime }
+import ./factorization { Factorization, are_prime }
 import ./crowding
 import ./factoring { divide_out }
 import ./fraction { Fraction }
@@ -97,16 +97,16 @@ pub fn Placed.of(n: Fraction, center: Center, most_points: Int? = none) -> Place
   // Both sides are factored together, so that a hard one can't hide an obstacle in the other.
   both_sides = reduced.numerator + [Power { base: denominator, exponent: 1 }]
   prove product_of(both_sides) == reduced.top() * reduced.bottom()
-  match Circle.of(both_sides) {
-    :origin => {
+  match Factorization.of(both_sides) {
+    :zero => {
       point = Placed.of_radius_zero(center)
       point
     }
-    :empty(obstacle, _) => {
+    :stopped(obstacle, _) => {
       proof obstacle_rules_out(obstacle.base.value(), reduced, n, center.offset)
       Placed.empty(reduced, center, with_sign(obstacle, denominator))
     }
-    :factored(factors) => {
+    :complete(factors) => {
       factored = Fraction { numerator: without(factors, denominator), denominator }
       prove factored.top() == reduced.top() > 0
       if most_points is some(most) and is_plainly_over(factored, center.offset, most) {
@@ -217,12 +217,12 @@ pub fn Placed.of_primes(n: Fraction, center: Center) -> Placed {
     prove factors == n.numerator
     proof spokes.every_spoke_lands_from_the_grid(n.top(), offset)
     prove if allow_points(factors) {
-      count_around(n, offset) == 4 * circle.choices_in(factors)
+      count_around(n, offset) == 4 * factorization.choices_in(factors)
     } by {
-      circle.prediction_is_right(factors)
+      factorization.prediction_is_right(factors)
     }
 
-    Circle.factored(factors).point_count()
+    factorization.count_ways(factors)
   } else {
     tally.count_landings(factors, offset)
   }

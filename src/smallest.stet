@@ -1,4 +1,5 @@
-// Finds the smallest circle around the origin with a given number of points.
+// Finds the smallest circle around the origin with a given number of points, and returns the
+// factorization of its squared radius.
 //
 // Only primes 4k + 1 add points. One with the exponent e offers e + 1 choices, and a quadrant has
 // the product of the choices. So the smallest circle uses the first few of those primes, and gives
@@ -6,7 +7,7 @@
 part proofs/at_least, proofs/exactly
 
 import big { Nat, power }
-import ./circle { Circle, choices_in }
+import ./factorization { Factorization, choices_in }
 import ./factoring { Factoring }
 import ./naturals { is_less, nat }
 import ./primes { PrimeTable, seems_prime, test_is_exact_on_words }
@@ -30,14 +31,14 @@ fn SplitPrimes.of(table: PrimeTable) -> SplitPrimes {
 // A count below 2^64 can't use all of these.
 const split_primes = SplitPrimes.of(PrimeTable.below(Int(5).pow(5)))
 
-pub spec fn has_only_split_primes(found: Circle) -> Bool {
-  found is :factored(factors)
+pub spec fn has_only_split_primes(found: Factorization) -> Bool {
+  found is :complete(factors)
     and is_rising(factors)
     and every factor in factors { trades.is_split(factor.base.value()) }
 }
 
 // Returns none if no circle has that many points.
-pub fn with_exactly(count: PointCount) -> Circle? {
+pub fn with_exactly(count: PointCount) -> Factorization? {
   claim if succeeds { (result is none) == (count != 1 and count % 4 != 0) }
   claim if succeeds and result is none {
     every n: Nat { count_on(n.value()) != count }
@@ -45,24 +46,24 @@ pub fn with_exactly(count: PointCount) -> Circle? {
 
   // The circle has the points that were asked for, and no smaller one has.
   claim if succeeds and result is some(found) {
-    count_on(found.squared_radius()) == count and found.predicted_count() == count
+    count_on(found.number()) == count and found.ways() == count
   }
 
   claim if succeeds and result is some(found) and test_is_exact_on_words() {
-    every smaller in 0..found.squared_radius() { count_on(smaller) != count }
+    every smaller in 0..found.number() { count_on(smaller) != count }
   }
 
   claim if succeeds and result is some(found) {
-    if count > 1 { has_only_split_primes(found) } else { found is not :factored(_) }
+    if count > 1 { has_only_split_primes(found) } else { found is not :complete(_) }
   }
 
   proof counts_of_tiny_circles()
   if count == 0 {
     three = Power { base: nat(3), exponent: 1 }
-    return :empty(three, [three])
+    return :stopped(three, [three])
   }
 
-  if count == 1 { return :origin }
+  if count == 1 { return :zero }
   if count % 4 != 0 {
     prove every n: Nat { count_on(n.value()) != count } by { points_come_in_fours(n.value()) }
     return none
@@ -71,8 +72,8 @@ pub fn with_exactly(count: PointCount) -> Circle? {
   // Each prime at least doubles the count, which limits how many there can be.
   choices = Int(count / 4)
   factors = cheapest(choices, split_primes.list[..nat(choices).bit_length() - 1])
-  proof circle.prediction_is_right(factors)
-  :factored(factors)
+  proof factorization.prediction_is_right(factors)
+  :complete(factors)
 }
 
 // The factors are some of these primes, in order, and they offer exactly this many choices.
@@ -223,14 +224,14 @@ spec fn Partial.beats(self, other: Partial) -> Bool {
 }
 
 // This adds a prime at a time, and keeps only the partial products that might still be best.
-pub fn with_at_least(count: PointCount) -> Circle {
+pub fn with_at_least(count: PointCount) -> Factorization {
   // The circle has enough points, and no smaller one has.
-  claim count_on(result.squared_radius()) == result.predicted_count() >= count
-  claim every smaller in 0..result.squared_radius() { count_on(smaller) < count }
+  claim count_on(result.number()) == result.ways() >= count
+  claim every smaller in 0..result.number() { count_on(smaller) < count }
   claim if count > 1 { has_only_split_primes(result) }
 
   proof counts_of_tiny_circles()
-  if count <= 1 { return :origin }
+  if count <= 1 { return :zero }
 
   wanted = Int((count + 3) / 4)
   var partials: List<Partial> = [Partial { value: nat(1), factors: [], needed: wanted }]
@@ -262,7 +263,7 @@ pub fn with_at_least(count: PointCount) -> Circle {
   }
 
   proof partial_has_its_count(partials[0].factors)
-  :factored(partials[0].factors)
+  :complete(partials[0].factors)
 }
 
 // The list has the partial product times each power of the next prime, up to the last one's

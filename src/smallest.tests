@@ -1,7 +1,11 @@
-fn squared_radius(circle: Circle?) -> Nat {
-  some(:factored(factors)) = circle else panic("expected a circle with points")
-  multiply_out(factors)
+fn factors_of(found: Factorization?) -> List<Power> {
+  some(:complete(factors)) = found else panic("expected a circle with points")
+  factors
 }
+
+fn squared_radius(found: Factorization?) -> Nat { multiply_out(factors_of(found)) }
+
+fn point_count(found: Factorization?) -> Nat { factorization.count_ways(factors_of(found)) }
 
 // Says how many points each circle below the limit has, by visiting every point of a quadrant.
 fn tally(limit: Size) -> List<Int> {
@@ -46,7 +50,7 @@ test "the pruned search matches a full one" {
 type Choices = Int where 0 < it < 1 << 61
 
 test "the circle has the count that was asked for" (choices: Choices) {
-  expect with_exactly(4 * choices)?.point_count() == nat(4 * choices)
+  expect point_count(with_exactly(4 * choices)) == nat(4 * choices)
 }
 
 test "the first circle with at least each count is the one that a tally finds" {
@@ -56,7 +60,7 @@ test "the first circle with at least each count is the one that a tally finds" {
     record = max(record, count)
   }
 
-  expect with_at_least(0) == :origin and with_at_least(1) == :origin
+  expect with_at_least(0) == :zero and with_at_least(1) == :zero
 }
 
 // Dropping one prime at most halves a count, so the best count is less than twice the least.
@@ -74,6 +78,6 @@ test "at least so many is the best of the exact counts from there up" {
 test "the two searches agree on large counts" {
   least = each(1_000_000, 1_000_000_000_000, 1 << 62)
   found = with_at_least(least)
-  count = found.point_count().to_integer().to_int() else panic("it's less than twice the least")
+  count = point_count(found).to_integer().to_int() else panic("it's less than twice the least")
   expect count >= least and with_exactly(count) == found
 }

@@ -3,7 +3,7 @@
 // thousand classes at most.
 import big { Nat, power }
 import ./center { Offset }
-import ./circle { kind }
+import ./factorization { kind }
 import ./classes { Class }
 import ./gaussian { Gaussian }
 import ./naturals { nat }

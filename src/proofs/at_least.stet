@@ -66,7 +66,7 @@ proof fn partial_has_its_count(factors: [Power]) {
   require has_first_primes(factors)
   claim count_on(product_of(factors)) == 4 * choices_in(factors)
 
-  circle.prediction_is_right(factors)
+  factorization.prediction_is_right(factors)
 }
 
 proof fn counts_multiply(factors: [Power], rest: Int) {

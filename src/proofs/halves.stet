@@ -55,12 +55,12 @@ proof fn landings_from_edge(norm: Int, offset: Offset) {
   }
 }
 
-proof fn split_primes_are_odd(circle: Circle, spot: Spot) {
-  claim if has_only_split_primes(circle) and circle is :factored(factors) {
-    circle.squared_radius() % 2 == 1 and placed.none_divides(factors, spot.denominator)
+proof fn split_primes_are_odd(original: Factorization, spot: Spot) {
+  claim if has_only_split_primes(original) and original is :complete(factors) {
+    original.number() % 2 == 1 and placed.none_divides(factors, spot.denominator)
   }
 
-  if has_only_split_primes(circle) and circle is :factored(factors) {
+  if has_only_split_primes(original) and original is :complete(factors) {
     product.prime_divides_a_term(2, factors)
   }
 }

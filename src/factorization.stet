@@ -1,4 +1,4 @@
-// What the prime factors of a squared radius say about its circle.
+// Factors a whole number just far enough to tell in how many ways it's a sum of two squares.
 import big { Nat }
 import ./factoring { Factoring }
 import ./naturals { nat }
@@ -9,48 +9,45 @@ import ./theory/jacobi
 import ./theory/obstacles
 import ./theory/points { count_on }
 
-pub type Circle =
-  // The radius is 0.
-  | origin
-  // A prime factor rules out every point. The squared radius is as it was given.
-  | empty(obstacle: Power, squared_radius: List<Power>)
-  // These are all the prime factors, in order, and none of them rules points out.
-  | factored(List<Power>)
+pub type Factorization =
+  | zero
+  // A prime 4k + 3 has an odd exponent, so there's no way. The terms are as they were given.
+  | stopped(obstacle: Power, terms: List<Power>)
+  // These are all the prime factors, in order, and none of them is an obstacle.
+  | complete(List<Power>)
 
-pub spec fn Circle.squared_radius(self) -> Int {
+pub spec fn Factorization.number(self) -> Int {
   match self {
-    :origin => 0
-    :empty(_, terms) | :factored(terms) => product_of(terms)
+    :zero => 0
+    :stopped(_, terms) | :complete(terms) => product_of(terms)
   }
 }
 
-// Each number that it calls prime is one, or else it passed the prime test.
-pub spec fn Circle.has_tested_primes(self) -> Bool {
+// The powers whose bases it takes for primes.
+pub spec fn Factorization.primes(self) -> List<Power> {
   match self {
-    :origin => true
-    :empty(obstacle, _) => seems_prime(obstacle.base)
-    :factored(factors) => every factor in factors { seems_prime(factor.base) }
+    :zero => []
+    :stopped(obstacle, _) => [obstacle]
+    :complete(factors) => factors
   }
+}
+
+// Each base is a prime, or else it passed the prime test.
+pub spec fn seem_prime(factors: [Power]) -> Bool {
+  every factor in factors { seems_prime(factor.base) }
 }
 
 // No composite has been taken for a prime. The prime test isn't a proof, so claims suppose this.
-pub spec fn Circle.has_true_primes(self) -> Bool {
-  match self {
-    :origin => true
-    :empty(obstacle, _) => is_prime(obstacle.base.value())
-    :factored(factors) => are_prime(factors)
-  }
-}
-
 pub spec fn are_prime(factors: [Power]) -> Bool {
   every factor in factors { is_prime(factor.base.value()) }
 }
 
-pub spec fn Circle.predicted_count(self) -> Int {
+// The number of whole x and y with x² + y² equal to the number, as its primes predict it.
+pub spec fn Factorization.ways(self) -> Int {
   match self {
-    :origin => 1
-    :empty(_, _) => 0
-    :factored(factors) => 4 * choices_in(factors)
+    :zero => 1
+    :stopped(_, _) => 0
+    :complete(factors) => 4 * choices_in(factors)
   }
 }
 
@@ -89,51 +86,49 @@ pub fn kind(prime: Nat) -> Kind {
   if not prime.has_bit(0) { :ramified } else if prime.has_bit(1) { :inert } else { :split }
 }
 
-// This stops at the first prime that rules points out, since the rest may be too hard to factor.
-pub fn Circle.of(squared_radius: [Power]) -> Circle {
+// This stops at the first obstacle, since the rest may be too hard to factor.
+pub fn Factorization.of(number: [Power]) -> Factorization {
   // The factors multiply back to the number that was given.
-  claim if succeeds { result.squared_radius() == product_of(squared_radius) }
+  claim if succeeds { result.number() == product_of(number) }
 
   // The claims below say little of a composite, so one mustn't get here without fooling the test.
-  claim if succeeds { result.has_tested_primes() }
+  claim if succeeds { seem_prime(result.primes()) }
 
-  claim if succeeds and result is :empty(factor, _) {
+  claim if succeeds and result is :stopped(factor, _) {
     factor.base.value() % 4 == 3 and factor.exponent % 2 == 1
   }
 
   // The obstacle divides that number. If it's really prime, it has just the exponent that's given
-  // with it, and the circle has no points.
-  claim if succeeds and result is :empty(factor, _) {
-    (n, prime) = (product_of(squared_radius), factor.base.value())
+  // with it, and the number isn't a sum of two squares.
+  claim if succeeds and result is :stopped(factor, _) {
+    (n, prime) = (product_of(number), factor.base.value())
     divides(factor.value(), n)
       and if is_prime(prime) {
         exponent_in(n, prime) == factor.exponent and count_on(n) == 0
       }
   }
 
-  claim if succeeds and result is :factored(factors) {
+  claim if succeeds and result is :complete(factors) {
     is_rising(factors)
       and every factor in factors { factor.base.value() % 4 != 3 or factor.exponent % 2 == 0 }
   }
 
-  // The count that's predicted is the number of whole points that the circle really has.
-  claim if succeeds and result.has_true_primes() {
-    result.predicted_count() == count_on(product_of(squared_radius))
-  }
+  // The number of ways that's predicted is the true one.
+  claim if succeeds and are_prime(result.primes()) { result.ways() == count_on(product_of(number)) }
 
   proof jacobi.count_on_origin()
-  terms = product.without_ones(squared_radius)
-  if terms.any(term => term.base.is_zero()) { return :origin }
+  terms = product.without_ones(number)
+  if terms.any(term => term.base.is_zero()) { return :zero }
 
   var factoring = Factoring(terms)
   loop {
-    invariant factoring.number() == product_of(squared_radius)
+    invariant factoring.number() == product_of(number)
 
     found = factoring.found
-    if found.first_where(rules_points_out) is some(obstacle) {
+    if found.first_where(is_obstacle) is some(obstacle) {
       proof factoring.exponent_is_final(obstacle)
       proof obstacles.odd_exponent_leaves_no_points(obstacle.base.value(), factoring.number())
-      return :empty(obstacle, terms)
+      return :stopped(obstacle, terms)
     }
 
     if factoring.is_complete() {
@@ -141,33 +136,23 @@ pub fn Circle.of(squared_radius: [Power]) -> Circle {
         prediction_is_right(found)
       }
 
-      return :factored(found)
+      return :complete(found)
     }
 
     factoring.advance()
   }
 }
 
-fn rules_points_out(factor: Power) -> Bool {
-  kind(factor.base) == :inert and factor.exponent % 2 == 1
-}
+fn is_obstacle(factor: Power) -> Bool { kind(factor.base) == :inert and factor.exponent % 2 == 1 }
 
-// Predicts the number of points, by Jacobi's two-square theorem.
-pub fn Circle.point_count(self) -> Nat {
-  claim result.value() == @predicted_count()
-  claim (result.value() == 0) == (self is :empty(_, _))
-  claim result.value() == 1 or result.value() % 4 == 0
+// Works out the `ways` of a complete factorization.
+pub fn count_ways(factors: [Power]) -> Nat {
+  claim result.value() == 4 * choices_in(factors) and result.value() > 0
 
-  match self {
-    :origin => nat(1)
-    :empty(_, _) => nat(0)
-    :factored(factors) => {
-      var count = nat(4)
-      for factor in factors {
-        if kind(factor.base) == :split { count = count.mul(nat(factor.exponent).add(nat(1))) }
-      }
-
-      count
-    }
+  var count = nat(4)
+  for factor in factors {
+    if kind(factor.base) == :split { count = count.mul(nat(factor.exponent).add(nat(1))) }
   }
+
+  count
 }
