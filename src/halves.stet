@@ -8,7 +8,7 @@ import ./center { Center, Offset }
 import ./factorization { Factorization }
 import ./fraction { Fraction }
 import ./naturals { nat }
-import ./placed { Placed }
+import ./circle { Circle }
 import ./primes { test_is_exact_on_words }
 import ./product
 import ./smallest { has_only_split_primes }
@@ -38,12 +38,12 @@ fn Spot.of(offset: Offset) -> Spot? {
   }
 }
 
-spec fn has_true_count(found: Placed, center: Center) -> Bool {
+spec fn has_true_count(found: Circle, center: Center) -> Bool {
   found.center == center
     and found.predicted_count() == count_around(found.squared_radius, center.offset)
 }
 
-pub fn with_exactly(count: PointCount, center: Center) -> Placed {
+pub fn with_exactly(count: PointCount, center: Center) -> Circle {
   claim if succeeds {
     has_true_count(result, center) and result.predicted_count() == count
   }
@@ -62,7 +62,7 @@ pub fn with_exactly(count: PointCount, center: Center) -> Placed {
   }
 
   spot = Spot.of(center.offset) else fail Refusal.not_halves
-  if count == 0 and spot != :grid_point { return Placed.of_radius_zero(center) }
+  if count == 0 and spot != :grid_point { return Circle.of_radius_zero(center) }
 
   // Only the radius 0 can have just one point, and it has none unless the center is whole.
   found = if count == 1 and spot != :grid_point {
@@ -94,7 +94,7 @@ pub fn with_exactly(count: PointCount, center: Center) -> Placed {
   best
 }
 
-pub fn with_at_least(count: PointCount, center: Center) -> Placed {
+pub fn with_at_least(count: PointCount, center: Center) -> Circle {
   claim if succeeds {
     has_true_count(result, center) and result.predicted_count() >= count
   }
@@ -106,7 +106,7 @@ pub fn with_at_least(count: PointCount, center: Center) -> Placed {
   }
 
   spot = Spot.of(center.offset) else fail Refusal.not_halves
-  if count <= Int(spot == :grid_point) { return Placed.of_radius_zero(center) }
+  if count <= Int(spot == :grid_point) { return Circle.of_radius_zero(center) }
 
   // The radius isn't 0, so the origin's circle has at least four points.
   original = smallest.with_at_least(max(i128(count) * spot.thinning, 4))
@@ -125,7 +125,7 @@ spec fn is_copy(n: Fraction, original: Int, spot: Spot) -> Bool {
   n.top() * spot.denominator == original * n.bottom()
 }
 
-fn shrink(original: Factorization, spot: Spot, center: Center) -> Placed {
+fn shrink(original: Factorization, spot: Spot, center: Center) -> Circle {
   proved require Spot.of(center.offset) == spot, original.ways() == count_on(original.number())
   proved require has_only_split_primes(original)
     or (spot == :grid_point and original is not :complete(_))
@@ -136,13 +136,13 @@ fn shrink(original: Factorization, spot: Spot, center: Center) -> Placed {
   proof split_primes_are_odd(original, spot)
   denominator = nat(spot.denominator)
   shrunken = match original {
-    :zero => Placed.of_radius_zero(center)
-    :stopped(obstacle, numerator) => Placed.empty(
+    :zero => Circle.of_radius_zero(center)
+    :stopped(obstacle, numerator) => Circle.empty(
       Fraction { numerator, denominator },
       center,
       :obstacle(obstacle.base, obstacle.exponent),
     )
-    :complete(numerator) => Placed.of_primes(Fraction { numerator, denominator }, center)
+    :complete(numerator) => Circle.of_primes(Fraction { numerator, denominator }, center)
   }
 
   proof copy_has_its_count(shrunken.squared_radius, original.number(), spot, center.offset)

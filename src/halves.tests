@@ -3,7 +3,7 @@ import ./naturals
 import ./product
 
 // Four times a circle's squared radius.
-fn quarters(circle: Placed) -> Nat? {
+fn quarters(circle: Circle) -> Nat? {
   n = circle.squared_radius
   naturals.exact_quotient(product.multiply_out(n.numerator).mul(nat(4)), n.denominator)
 }

@@ -9,7 +9,7 @@ import ./audit { Audit }
 import ./center { Center, Offset, Scale, origin }
 import ./fraction { Fraction }
 import ./mirrors
-import ./placed { Placed, Reason }
+import ./circle { Circle, Reason }
 import ./plan { Plan }
 import ./product { Power, product_of }
 import ./sweep { Packed, Sweep }
@@ -141,7 +141,7 @@ pub proof fn equal_radii_have_one_listing(
   }
 }
 
-pub fn print_points(circle: Placed, layout: Layout) {
+pub fn print_points(circle: Circle, layout: Layout) {
   claim if succeeds {
     is_listing(io.printed(), circle.squared_radius, circle.center, layout, circle.predicted_count())
   }
@@ -168,7 +168,7 @@ pub fn print_points(circle: Placed, layout: Layout) {
 }
 
 // For each quadrant, the grid is turned so that it's the first, which is the one that can be swept.
-fn print_quadrants(circle: Placed, factors: [Power], count: Int, layout: Layout) {
+fn print_quadrants(circle: Circle, factors: [Power], count: Int, layout: Layout) {
   proved require is_spoke_norm(product_of(factors), circle.squared_radius, circle.center.offset)
   claim if succeeds {
     is_listing(io.printed(), circle.squared_radius, circle.center, layout, count)

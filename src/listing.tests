@@ -8,7 +8,7 @@ with Stdout = FakeStdout.new()
 
 fn listed(squared_radius: Str, center: Str = "0,0", layout: Layout = :by_point) -> Text {
   start = Stdout.out.size
-  print_points(Placed.of(fraction.parse([squared_radius]), Center.parse(center)), layout)
+  print_points(Circle.of(fraction.parse([squared_radius]), Center.parse(center)), layout)
   Stdout.out[start..].utf8() else panic("the list is text")
 }
 

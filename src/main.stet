@@ -5,7 +5,7 @@ import ./center { Center, origin }
 import ./fraction { Fraction }
 import ./halves { PointCount }
 import ./listing { Layout, is_listing }
-import ./placed { Placed }
+import ./circle { Circle }
 import ./primes { test_is_exact_on_words }
 import ./product
 import ./summary { count_line }
@@ -66,7 +66,7 @@ fn list_points(n: Fraction, center: Center, layout: Layout) {
   // Each line is a different point of the circle, they're in order of angle, and they stand for
   // as many as were predicted. Unless the prime test was fooled, that's all of them.
   claim if succeeds {
-    any Placed.of(_, _, _) returned circle {
+    any Circle.of(_, _, _) returned circle {
       is_listing(io.printed(), n, center, layout, circle.predicted_count())
         and if circle.has_true_primes() {
           circle.predicted_count() == count_around(n, center.offset)
@@ -81,7 +81,7 @@ fn list_points(n: Fraction, center: Center, layout: Layout) {
 
   // The reason that it gives is the one that factoring n turned up.
   claim if fails listing.Refusal.no_points(reason) {
-    any Placed.of(radius, around, _) returned circle {
+    any Circle.of(radius, around, _) returned circle {
       radius == n
         and around == center
         and circle.points == :empty(reason)
@@ -89,7 +89,7 @@ fn list_points(n: Fraction, center: Center, layout: Layout) {
     }
   }
 
-  found = Placed.of(n, center, most_points: listing.max_points)
+  found = Circle.of(n, center, most_points: listing.max_points)
   listing.print_points(found, layout)
   proof listing.equal_radii_have_one_listing(
     io.printed(),
@@ -104,7 +104,7 @@ fn list_points(n: Fraction, center: Center, layout: Layout) {
 fn count_points(n: Fraction, center: Center, shows_center: Bool) {
   // Unless the prime test was fooled, the first line has the true count.
   claim if succeeds {
-    any Placed.of(_, _, _) returned circle {
+    any Circle.of(_, _, _) returned circle {
       io.printed() is some(text)
         and if circle.has_true_primes() {
           count_line(count_around(n, center.offset)).is_prefix_of(text)
@@ -114,12 +114,12 @@ fn count_points(n: Fraction, center: Center, shows_center: Bool) {
 
   // The rest of the summary follows it.
   claim if succeeds {
-    any Placed.of(radius, around, _) returned circle {
+    any Circle.of(radius, around, _) returned circle {
       radius == n and around == center and print_summary(circle, shows_center) returned _
     }
   }
 
-  print_summary(Placed.of(n, center), shows_center)
+  print_summary(Circle.of(n, center), shows_center)
 }
 
 spec fn Search.is_met_by(self, count: Int, n: Fraction, center: Center) -> Bool {
@@ -127,7 +127,7 @@ spec fn Search.is_met_by(self, count: Int, n: Fraction, center: Center) -> Bool 
   if @at_least { found >= count } else { found == count }
 }
 
-fn find_smallest(count: PointCount, search: Search, center: Center) -> Placed {
+fn find_smallest(count: PointCount, search: Search, center: Center) -> Circle {
   // The circle has the points that were asked for.
   claim if succeeds {
     n = result.squared_radius
@@ -157,7 +157,7 @@ fn find_smallest(count: PointCount, search: Search, center: Center) -> Placed {
   }
 }
 
-fn print_summary(circle: Placed, shows_center: Bool) {
+fn print_summary(circle: Circle, shows_center: Bool) {
   claim if succeeds { io.printed() == summary.describe(circle, shows_center) }
 
   io.write_stdout(summary.describe(circle, shows_center))
@@ -230,7 +230,7 @@ fn main() -> u8 {
       cli.Error(mistake) => refuse(:bad_input, "{mistake} (see --help)")
       listing.Refusal(:no_points(reason)) =>
         refuse(:nothing_found, "no points: {summary.explain(reason)}")
-      listing.Refusal(:too_large) | placed.TooManyPoints(_) =>
+      listing.Refusal(:too_large) | circle.TooManyPoints(_) =>
         refuse(:bad_input, "that circle can be counted, but is too large to list")
       halves.Refusal(:impossible(count, middle, spot)) => {
         place = if middle == origin { "the origin" } else { "{middle}" }

@@ -1,7 +1,7 @@
 // Describes a circle in words.
 import ./fraction { Fraction }
 import ./naturals { is_one }
-import ./placed { Placed, Reason }
+import ./circle { Circle, Reason }
 import ./product { Power }
 import ./two_squares
 
@@ -10,7 +10,7 @@ const max_digits_shown = 1000
 
 pub spec fn count_line(count: Int) -> List<u8> { "points: " + signed_decimal(count) + "\n" }
 
-pub fn describe(circle: Placed, shows_center: Bool) -> Text {
+pub fn describe(circle: Circle, shows_center: Bool) -> Text {
   // It begins with the circle's count and its squared radius.
   claim (count_line(circle.predicted_count()) + radius_line(circle.squared_radius)).is_prefix_of(
     result

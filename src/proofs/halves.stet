@@ -57,7 +57,7 @@ proof fn landings_from_edge(norm: Int, offset: Offset) {
 
 proof fn split_primes_are_odd(original: Factorization, spot: Spot) {
   claim if has_only_split_primes(original) and original is :complete(factors) {
-    original.number() % 2 == 1 and placed.none_divides(factors, spot.denominator)
+    original.number() % 2 == 1 and circle.none_divides(factors, spot.denominator)
   }
 
   if has_only_split_primes(original) and original is :complete(factors) {

@@ -1,5 +1,5 @@
 // A circle around any center, whose squared radius may be a fraction.
-part proofs/placed
+part proofs/circle
 
 import big { Nat }
 import ./center { Center, Offset, Scale }
@@ -18,7 +18,7 @@ import ./theory/spokes { count_around, is_spoke_norm, spoke_norm }
 
 // The squared radius is in lowest terms. Its numerator is a product of primes, in order, unless
 // it's 0 or a prime rules points out.
-pub type Placed {
+pub type Circle {
   pub readonly squared_radius: Fraction,
   pub readonly center: Center,
   pub readonly points: Points,
@@ -40,7 +40,7 @@ pub type Reason =
   | obstacle(prime: Nat, exponent: Int)
   | misses_grid
 
-pub spec fn Placed.predicted_count(self) -> Int {
+pub spec fn Circle.predicted_count(self) -> Int {
   match @points {
     :empty(_) => 0
     :center_alone => 1
@@ -49,14 +49,14 @@ pub spec fn Placed.predicted_count(self) -> Int {
 }
 
 // Each number that it calls prime is one, or else it passed the prime test.
-pub spec fn Placed.has_tested_primes(self) -> Bool {
+pub spec fn Circle.has_tested_primes(self) -> Bool {
   if @points is :empty(:obstacle(prime, _)) { return seems_prime(prime) }
   @squared_radius.top() == 0
     or every factor in @squared_radius.numerator { seems_prime(factor.base) }
 }
 
 // No composite has been taken for a prime.
-pub spec fn Placed.has_true_primes(self) -> Bool {
+pub spec fn Circle.has_true_primes(self) -> Bool {
   if @points is :empty(:obstacle(prime, _)) { return is_prime(prime.value()) }
   @squared_radius.top() == 0 or are_prime(@squared_radius.numerator)
 }
@@ -64,7 +64,7 @@ pub spec fn Placed.has_true_primes(self) -> Bool {
 pub data TooManyPoints {}
 
 // If the circle has more than `most_points`, this may fail, to save the time of counting them.
-pub fn Placed.of(n: Fraction, center: Center, most_points: Int? = none) -> Placed {
+pub fn Circle.of(n: Fraction, center: Center, most_points: Int? = none) -> Circle {
   claim if succeeds { result.squared_radius.equals(n) and result.center == center }
   claim if succeeds { result.has_tested_primes() }
 
@@ -99,12 +99,12 @@ pub fn Placed.of(n: Fraction, center: Center, most_points: Int? = none) -> Place
   prove product_of(both_sides) == reduced.top() * reduced.bottom()
   match Factorization.of(both_sides) {
     :zero => {
-      point = Placed.of_radius_zero(center)
+      point = Circle.of_radius_zero(center)
       point
     }
     :stopped(obstacle, _) => {
       proof obstacle_rules_out(obstacle.base.value(), reduced, n, center.offset)
-      Placed.empty(reduced, center, with_sign(obstacle, denominator))
+      Circle.empty(reduced, center, with_sign(obstacle, denominator))
     }
     :complete(factors) => {
       factored = Fraction { numerator: without(factors, denominator), denominator }
@@ -113,7 +113,7 @@ pub fn Placed.of(n: Fraction, center: Center, most_points: Int? = none) -> Place
         fail TooManyPoints {}
       }
 
-      Placed.of_primes(factored, center)
+      Circle.of_primes(factored, center)
     }
   }
 }
@@ -162,11 +162,11 @@ fn without(factors: [Power], denominator: Nat) -> List<Power> {
   above
 }
 
-pub fn Placed.empty(n: Fraction, center: Center, reason: Reason) -> Placed {
-  Placed { squared_radius: n, center, points: :empty(reason) }
+pub fn Circle.empty(n: Fraction, center: Center, reason: Reason) -> Circle {
+  Circle { squared_radius: n, center, points: :empty(reason) }
 }
 
-pub fn Placed.of_radius_zero(center: Center) -> Placed {
+pub fn Circle.of_radius_zero(center: Center) -> Circle {
   claim result.squared_radius.top() == 0 and result.center == center
   claim result.has_tested_primes() and result.points is not :empty(:obstacle(_, _))
   claim result.predicted_count()
@@ -175,7 +175,7 @@ pub fn Placed.of_radius_zero(center: Center) -> Placed {
     count_of_radius_zero(result.squared_radius, center.offset)
   }
 
-  Placed {
+  Circle {
     squared_radius: Fraction {
       numerator: [Power { base: nat(0), exponent: 1 }],
       denominator: nat(1),
@@ -196,7 +196,7 @@ pub spec fn allow_points(factors: [Power]) -> Bool {
     and every factor in factors { factor.base.value() % 4 != 3 or factor.exponent % 2 == 0 }
 }
 
-pub fn Placed.of_primes(n: Fraction, center: Center) -> Placed {
+pub fn Circle.of_primes(n: Fraction, center: Center) -> Circle {
   claim result.squared_radius == n and result.center == center
   claim result.points is not :empty(:obstacle(_, _))
   claim if allow_points(n.numerator) and none_divides(n.numerator, n.bottom()) {
@@ -206,7 +206,7 @@ pub fn Placed.of_primes(n: Fraction, center: Center) -> Placed {
   offset = center.offset
   stretch = stretch_of(n, offset) else {
     proof denominator_divides_area(n, offset)
-    return Placed.empty(n, center, :misses_grid)
+    return Circle.empty(n, center, :misses_grid)
   }
 
   extra = factor_stretch(stretch, offset.scale)
@@ -227,8 +227,8 @@ pub fn Placed.of_primes(n: Fraction, center: Center) -> Placed {
     tally.count_landings(factors, offset)
   }
 
-  if count.is_zero() { return Placed.empty(n, center, :misses_grid) }
-  Placed { squared_radius: n, center, points: :spokes(count, factors) }
+  if count.is_zero() { return Circle.empty(n, center, :misses_grid) }
+  Circle { squared_radius: n, center, points: :spokes(count, factors) }
 }
 
 // Factors a number that has no primes but the scale's. They aren't merged with the numerator's,
@@ -256,7 +256,7 @@ fn factor_stretch(take stretch: Nat, scale: Scale) -> List<Power> {
   factors
 }
 
-pub fn Placed.point_count(self) -> Nat {
+pub fn Circle.point_count(self) -> Nat {
   claim result.value() == @predicted_count()
 
   match @points {

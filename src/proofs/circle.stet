@@ -1,5 +1,5 @@
-// Lemmas for the claims in placed.stet.
-part of placed
+// Lemmas for the claims in circle.stet.
+part of circle
 
 proof fn count_of_radius_zero(n: Fraction, offset: Offset) {
   require n.top() == 0
