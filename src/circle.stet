@@ -1,10 +1,10 @@
-// A circle around any center, whose squared radius may be a fraction.
+// A circle around any center, whose squared radius may be a fraction. Making one factors that
+// radius. Counting its points is a step of its own, since around a fine center it can take minutes.
 part proofs/circle
 
 import big { Nat }
 import ./center { Center, Offset, Scale }
-import ./factorization { Factorization, are_prime }
-import ./crowding
+import ./factorization { Factorization, are_prime, seem_prime }
 import ./factoring { divide_out }
 import ./fraction { Fraction }
 import ./naturals { exact_quotient, is_one, modulo, nat }
@@ -21,55 +21,54 @@ import ./theory/spokes { count_around, is_spoke_norm, spoke_norm }
 pub type Circle {
   pub readonly squared_radius: Fraction,
   pub readonly center: Center,
-  pub readonly points: Points,
+  pub readonly spokes: Spokes,
 }
-  claim if @points is :center_alone { @squared_radius.top() == 0 and @center.offset.is_whole() }
-  claim if @points is :spokes(_, factors) {
+  claim if @spokes is :ruled_out(_) and @has_true_primes() {
+    count_around(@squared_radius, @center.offset) == 0
+  }
+  claim if @spokes is :zero_length { @squared_radius.top() == 0 and @center.offset.is_whole() }
+  claim if @spokes is :factored(factors) {
     is_spoke_norm(product_of(factors), @squared_radius, @center.offset)
+      and if @has_true_primes() { can_count(factors, @center.offset) }
   }
 
-pub type Points =
-  | empty(Reason)
+// What factoring shows about the spokes, which go from the center to the circle.
+pub type Spokes =
+  // None of them can end on the grid.
+  | ruled_out(Reason)
   // The radius is 0, and the center is whole.
-  | center_alone
-  // This many spokes end on the grid. The factors are the primes of a spoke's squared length.
-  | spokes(count: Nat, factors: List<Power>)
+  | zero_length
+  // These are the primes of their squared length. They may still all miss the grid.
+  | factored(List<Power>)
 
 pub type Reason =
   // A prime 4k + 3 has an odd exponent, which is negative if it's in the denominator.
   | obstacle(prime: Nat, exponent: Int)
   | misses_grid
 
-pub spec fn Circle.predicted_count(self) -> Int {
-  match @points {
-    :empty(_) => 0
-    :center_alone => 1
-    :spokes(count, _) => count.value()
-  }
-}
-
 // Each number that it calls prime is one, or else it passed the prime test.
 pub spec fn Circle.has_tested_primes(self) -> Bool {
-  if @points is :empty(:obstacle(prime, _)) { return seems_prime(prime) }
-  @squared_radius.top() == 0
-    or every factor in @squared_radius.numerator { seems_prime(factor.base) }
+  if @spokes is :ruled_out(:obstacle(prime, _)) { return seems_prime(prime) }
+  @squared_radius.top() == 0 or seem_prime(@squared_radius.numerator)
 }
 
 // No composite has been taken for a prime.
 pub spec fn Circle.has_true_primes(self) -> Bool {
-  if @points is :empty(:obstacle(prime, _)) { return is_prime(prime.value()) }
+  if @spokes is :ruled_out(:obstacle(prime, _)) { return is_prime(prime.value()) }
   @squared_radius.top() == 0 or are_prime(@squared_radius.numerator)
 }
 
-pub data TooManyPoints {}
-
-// If the circle has more than `most_points`, this may fail, to save the time of counting them.
-pub fn Circle.of(n: Fraction, center: Center, most_points: Int? = none) -> Circle {
+pub fn Circle.of(n: Fraction, center: Center) -> Circle {
   claim if succeeds { result.squared_radius.equals(n) and result.center == center }
   claim if succeeds { result.has_tested_primes() }
+  claim if succeeds {
+    count_around(result.squared_radius, center.offset) == count_around(n, center.offset)
+  } by {
+    spokes.equal_radii_have_one_count(result.squared_radius, n, center.offset)
+  }
 
   // If the obstacle is really prime, it has just the exponent that's given with it.
-  claim if succeeds and result.points is :empty(:obstacle(base, exponent)) {
+  claim if succeeds and result.spokes is :ruled_out(:obstacle(base, exponent)) {
     prime = base.value()
     prime % 4 == 3
       and exponent % 2 != 0
@@ -80,22 +79,17 @@ pub fn Circle.of(n: Fraction, center: Center, most_points: Int? = none) -> Circl
 
   // Prime or not, that power of it divides a whole squared radius.
   claim if succeeds
-      and result.points is :empty(:obstacle(base, exponent))
+      and result.spokes is :ruled_out(:obstacle(base, exponent))
       and result.squared_radius.bottom() == 1 {
     exponent > 0 and divides(big.power(base.value(), exponent), result.squared_radius.top())
   }
 
-  // The count that's predicted is the number of whole points that the circle really has.
-  claim if succeeds and result.has_true_primes() {
-    result.predicted_count() == count_around(n, center.offset)
-  }
-
+  // The numerator times the denominator has the primes of both. They're factored together, so that
+  // a hard one can't hide an obstacle in the other.
   reduced = n.in_lowest_terms()
   denominator = reduced.denominator
-  proof spokes.equal_radii_have_one_count(reduced, n, center.offset)
-
-  // Both sides are factored together, so that a hard one can't hide an obstacle in the other.
   both_sides = reduced.numerator + [Power { base: denominator, exponent: 1 }]
+  proof product.product_of_joined(reduced.numerator, [Power { base: denominator, exponent: 1 }])
   prove product_of(both_sides) == reduced.top() * reduced.bottom()
   match Factorization.of(both_sides) {
     :zero => {
@@ -104,42 +98,24 @@ pub fn Circle.of(n: Fraction, center: Center, most_points: Int? = none) -> Circl
     }
     :stopped(obstacle, _) => {
       proof obstacle_rules_out(obstacle.base.value(), reduced, n, center.offset)
-      Circle.empty(reduced, center, with_sign(obstacle, denominator))
+      Circle.with_obstacle(reduced, center, obstacle.base, with_sign(obstacle, copy denominator))
     }
     :complete(factors) => {
       factored = Fraction { numerator: without(factors, denominator), denominator }
       prove factored.top() == reduced.top() > 0
-      if most_points is some(most) and is_plainly_over(factored, center.offset, most) {
-        fail TooManyPoints {}
-      }
-
       Circle.of_primes(factored, center)
     }
   }
 }
 
-fn is_plainly_over(n: Fraction, offset: Offset, count: Int) -> Bool {
-  if offset.is_whole() { return false }  // Its exact count is just as quick.
-  stretch = stretch_of(n, offset) else return false
-  factors = n.numerator + factor_stretch(stretch, offset.scale)
-  crowding.least_count(factors, offset) > F64(count)
-}
-
-// A spoke's squared length is n times the scale squared, and it has to be whole. This returns that
-// length over n's numerator.
-fn stretch_of(n: Fraction, offset: Offset) -> Nat? {
-  exact_quotient(nat(offset.scale * offset.scale), n.denominator)
-}
-
 // The denominator's copies of the prime were added to its exponent, and should have been taken off.
-fn with_sign(obstacle: Power, take denominator: Nat) -> Reason {
-  claim result is :obstacle(prime, exponent)
-    and prime == obstacle.base
-    and exponent == obstacle.exponent - 2 * exponent_in((old denominator).value(), prime.value())
+fn with_sign(obstacle: Power, take denominator: Nat) -> Int {
+  claim result
+    == obstacle.exponent - 2 * exponent_in((old denominator).value(), obstacle.base.value())
 
   copies = divide_out(edit denominator, obstacle.base)
   proof divisors.exponent_is_unique(obstacle.base.value(), copies, denominator.value())
-  :obstacle(obstacle.base, obstacle.exponent - 2 * copies)
+  obstacle.exponent - 2 * copies
 }
 
 // Takes the denominator's primes out of those of both sides.
@@ -162,26 +138,23 @@ fn without(factors: [Power], denominator: Nat) -> List<Power> {
   above
 }
 
-pub fn Circle.empty(n: Fraction, center: Center, reason: Reason) -> Circle {
-  Circle { squared_radius: n, center, points: :empty(reason) }
+pub fn Circle.with_obstacle(n: Fraction, center: Center, prime: Nat, exponent: Int) -> Circle {
+  proved require if is_prime(prime.value()) { count_around(n, center.offset) == 0 }
+
+  Circle { squared_radius: n, center, spokes: :ruled_out(:obstacle(prime, exponent)) }
 }
 
 pub fn Circle.of_radius_zero(center: Center) -> Circle {
   claim result.squared_radius.top() == 0 and result.center == center
-  claim result.has_tested_primes() and result.points is not :empty(:obstacle(_, _))
-  claim result.predicted_count()
-      == Int(center.offset.is_whole())
-      == count_around(result.squared_radius, center.offset) by {
-    count_of_radius_zero(result.squared_radius, center.offset)
-  }
+  claim result.has_tested_primes() and result.spokes is not :ruled_out(:obstacle(_, _))
+  claim count_around(result.squared_radius, center.offset) == Int(center.offset.is_whole())
 
+  zero = Fraction { numerator: [Power { base: nat(0), exponent: 1 }], denominator: nat(1) }
+  proof count_of_radius_zero(zero, center.offset)
   Circle {
-    squared_radius: Fraction {
-      numerator: [Power { base: nat(0), exponent: 1 }],
-      denominator: nat(1),
-    },
+    squared_radius: zero,
     center,
-    points: if center.offset.is_whole() { :center_alone } else { :empty(:misses_grid) },
+    spokes: if center.offset.is_whole() { :zero_length } else { :ruled_out(:misses_grid) },
   }
 }
 
@@ -196,39 +169,30 @@ pub spec fn allow_points(factors: [Power]) -> Bool {
     and every factor in factors { factor.base.value() % 4 != 3 or factor.exponent % 2 == 0 }
 }
 
+pub spec fn can_count(factors: [Power], offset: Offset) -> Bool {
+  if offset.is_whole() { allow_points(factors) } else { tally.can_tally(factors, offset) }
+}
+
 pub fn Circle.of_primes(n: Fraction, center: Center) -> Circle {
-  claim result.squared_radius == n and result.center == center
-  claim result.points is not :empty(:obstacle(_, _))
-  claim if allow_points(n.numerator) and none_divides(n.numerator, n.bottom()) {
-    result.predicted_count() == count_around(n, center.offset)
-  }
-
-  offset = center.offset
-  stretch = stretch_of(n, offset) else {
-    proof denominator_divides_area(n, offset)
-    return Circle.empty(n, center, :misses_grid)
-  }
-
-  extra = factor_stretch(stretch, offset.scale)
-  proof product.product_of_joined(n.numerator, extra)
-  factors = n.numerator + extra
-  proof spokes.count_by_norm(product_of(factors), n, offset)
-  count = if offset.is_whole() {
-    prove factors == n.numerator
-    proof spokes.every_spoke_lands_from_the_grid(n.top(), offset)
-    prove if allow_points(factors) {
-      count_around(n, offset) == 4 * factorization.choices_in(factors)
-    } by {
-      factorization.prediction_is_right(factors)
+  proved require n.top() > 0,
+    if are_prime(n.numerator) {
+      allow_points(n.numerator) and none_divides(n.numerator, n.bottom())
     }
 
-    factorization.count_ways(factors)
-  } else {
-    tally.count_landings(factors, offset)
+  claim result.squared_radius == n and result.center == center
+  claim result.spokes is not :ruled_out(:obstacle(_, _))
+
+  // A spoke's squared length is n times the scale squared, and it has to be whole. The stretch is
+  // that length over n's numerator.
+  scale = center.offset.scale
+  stretch = exact_quotient(nat(scale * scale), n.denominator) else {
+    proof denominator_divides_area(n, center.offset)
+    return Circle { squared_radius: n, center, spokes: :ruled_out(:misses_grid) }
   }
 
-  if count.is_zero() { return Circle.empty(n, center, :misses_grid) }
-  Circle { squared_radius: n, center, points: :spokes(count, factors) }
+  extra = factor_stretch(stretch, scale)
+  proof product.product_of_joined(n.numerator, extra)
+  Circle { squared_radius: n, center, spokes: :factored(n.numerator + extra) }
 }
 
 // Factors a number that has no primes but the scale's. They aren't merged with the numerator's,
@@ -257,11 +221,28 @@ fn factor_stretch(take stretch: Nat, scale: Scale) -> List<Power> {
 }
 
 pub fn Circle.point_count(self) -> Nat {
-  claim result.value() == @predicted_count()
-
-  match @points {
-    :empty(_) => nat(0)
-    :center_alone => nat(1)
-    :spokes(count, _) => count
+  // The count that's predicted is the number of whole points that the circle really has.
+  claim if @has_true_primes() {
+    result.value() == count_around(@squared_radius, @center.offset)
   }
+
+  offset = @center.offset
+  match @spokes {
+    :ruled_out(_) => nat(0)
+    :zero_length => {
+      proof count_of_radius_zero(@squared_radius, offset)
+      nat(1)
+    }
+    :factored(factors) => {
+      proof spokes.count_by_norm(product_of(factors), @squared_radius, offset)
+      if not offset.is_whole() { return tally.count_landings(factors, offset) }
+      proof every_way_lands(factors, offset)
+      factorization.count_ways(factors)
+    }
+  }
+}
+
+// The reason to give if its count is 0.
+pub fn Circle.why_empty(self) -> Reason {
+  if @spokes is :ruled_out(reason) { reason } else { :misses_grid }
 }

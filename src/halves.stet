@@ -5,7 +5,7 @@
 part proofs/halves
 
 import ./center { Center, Offset }
-import ./factorization { Factorization }
+import ./factorization { Factorization, are_prime }
 import ./fraction { Fraction }
 import ./naturals { nat }
 import ./circle { Circle }
@@ -38,14 +38,14 @@ fn Spot.of(offset: Offset) -> Spot? {
   }
 }
 
-spec fn has_true_count(found: Circle, center: Center) -> Bool {
-  found.center == center
-    and found.predicted_count() == count_around(found.squared_radius, center.offset)
+// No composite is among its primes, so it will be counted rightly.
+spec fn is_sound(found: Circle, center: Center) -> Bool {
+  found.center == center and found.has_true_primes()
 }
 
 pub fn with_exactly(count: PointCount, center: Center) -> Circle {
   claim if succeeds {
-    has_true_count(result, center) and result.predicted_count() == count
+    is_sound(result, center) and count_around(result.squared_radius, center.offset) == count
   }
 
   // No smaller circle has that many. For no points at all, only whole squared radii compete.
@@ -96,7 +96,7 @@ pub fn with_exactly(count: PointCount, center: Center) -> Circle {
 
 pub fn with_at_least(count: PointCount, center: Center) -> Circle {
   claim if succeeds {
-    has_true_count(result, center) and result.predicted_count() >= count
+    is_sound(result, center) and count_around(result.squared_radius, center.offset) >= count
   }
 
   claim if succeeds {
@@ -127,20 +127,22 @@ spec fn is_copy(n: Fraction, original: Int, spot: Spot) -> Bool {
 
 fn shrink(original: Factorization, spot: Spot, center: Center) -> Circle {
   proved require Spot.of(center.offset) == spot, original.ways() == count_on(original.number())
+  proved require are_prime(original.primes())
   proved require has_only_split_primes(original)
     or (spot == :grid_point and original is not :complete(_))
   claim is_copy(result.squared_radius, original.number(), spot)
-  claim has_true_count(result, center)
-    and result.predicted_count() * spot.thinning == original.ways()
+  claim is_sound(result, center)
+    and count_around(result.squared_radius, center.offset) * spot.thinning == original.ways()
 
   proof split_primes_are_odd(original, spot)
   denominator = nat(spot.denominator)
   shrunken = match original {
     :zero => Circle.of_radius_zero(center)
-    :stopped(obstacle, numerator) => Circle.empty(
+    :stopped(obstacle, numerator) => Circle.with_obstacle(
       Fraction { numerator, denominator },
       center,
-      :obstacle(obstacle.base, obstacle.exponent),
+      obstacle.base,
+      obstacle.exponent,
     )
     :complete(numerator) => Circle.of_primes(Fraction { numerator, denominator }, center)
   }

@@ -7,6 +7,7 @@ import io
 import parallel
 import ./audit { Audit }
 import ./center { Center, Offset, Scale, origin }
+import ./crowding
 import ./fraction { Fraction }
 import ./mirrors
 import ./circle { Circle, Reason }
@@ -27,7 +28,7 @@ import ./words { DecimalWriter }
 pub type Refusal = no_points(Reason) | too_large
 
 // A longer list could never be finished.
-pub const max_points = 1 << 48
+const max_points = 1 << 48
 
 // What each line stands for.
 pub type Layout = by_point | by_family
@@ -143,23 +144,30 @@ pub proof fn equal_radii_have_one_listing(
 
 pub fn print_points(circle: Circle, layout: Layout) {
   claim if succeeds {
-    is_listing(io.printed(), circle.squared_radius, circle.center, layout, circle.predicted_count())
+    count = circle.point_count().value()
+    is_listing(io.printed(), circle.squared_radius, circle.center, layout, count)
   }
 
-  claim if circle.points is :empty(reason) {
-    fails Refusal.no_points(given) and given == reason
-  } else {
-    never fails Refusal.no_points(_)
+  claim if circle.spokes is :ruled_out(_) { fails Refusal.no_points(_) }
+  claim if fails Refusal.no_points(reason) {
+    circle.point_count().is_zero() and reason == circle.why_empty()
   }
 
-  match circle.points {
-    :center_alone => {
+  match circle.spokes {
+    :zero_length => {
       ending = if layout == :by_family { " 1\n" } else { "\n" }
       io.write_stdout("{circle.center.corner.x} {circle.center.corner.y}{ending}")
       proof center_makes_listing(circle.squared_radius, circle.center, layout)
     }
-    :empty(reason) => fail Refusal.no_points(reason)
-    :spokes(predicted, factors) => {
+    :ruled_out(reason) => fail Refusal.no_points(reason)
+    :factored(factors) => {
+      offset = circle.center.offset
+      if not offset.is_whole() and crowding.least_count(factors, offset) > F64(max_points) {
+        fail Refusal.too_large
+      }
+
+      predicted = circle.point_count()
+      if predicted.is_zero() { fail Refusal.no_points(circle.why_empty()) }
       count = predicted.to_integer().to_int() else fail Refusal.too_large
       if count > max_points { fail Refusal.too_large }
       print_quadrants(circle, factors, count, layout)

@@ -66,10 +66,10 @@ fn list_points(n: Fraction, center: Center, layout: Layout) {
   // Each line is a different point of the circle, they're in order of angle, and they stand for
   // as many as were predicted. Unless the prime test was fooled, that's all of them.
   claim if succeeds {
-    any Circle.of(_, _, _) returned circle {
-      is_listing(io.printed(), n, center, layout, circle.predicted_count())
+    any Circle.of(_, _) returned circle {
+      is_listing(io.printed(), n, center, layout, circle.point_count().value())
         and if circle.has_true_primes() {
-          circle.predicted_count() == count_around(n, center.offset)
+          circle.point_count().value() == count_around(n, center.offset)
         }
     }
   }
@@ -81,15 +81,16 @@ fn list_points(n: Fraction, center: Center, layout: Layout) {
 
   // The reason that it gives is the one that factoring n turned up.
   claim if fails listing.Refusal.no_points(reason) {
-    any Circle.of(radius, around, _) returned circle {
+    any Circle.of(radius, around) returned circle {
       radius == n
         and around == center
-        and circle.points == :empty(reason)
+        and circle.point_count().is_zero()
+        and circle.why_empty() == reason
         and if circle.has_true_primes() { count_around(n, center.offset) == 0 }
     }
   }
 
-  found = Circle.of(n, center, most_points: listing.max_points)
+  found = Circle.of(n, center)
   listing.print_points(found, layout)
   proof listing.equal_radii_have_one_listing(
     io.printed(),
@@ -97,14 +98,14 @@ fn list_points(n: Fraction, center: Center, layout: Layout) {
     n,
     center,
     layout,
-    found.predicted_count(),
+    found.point_count().value(),
   )
 }
 
 fn count_points(n: Fraction, center: Center, shows_center: Bool) {
   // Unless the prime test was fooled, the first line has the true count.
   claim if succeeds {
-    any Circle.of(_, _, _) returned circle {
+    any Circle.of(_, _) returned circle {
       io.printed() is some(text)
         and if circle.has_true_primes() {
           count_line(count_around(n, center.offset)).is_prefix_of(text)
@@ -114,7 +115,7 @@ fn count_points(n: Fraction, center: Center, shows_center: Bool) {
 
   // The rest of the summary follows it.
   claim if succeeds {
-    any Circle.of(radius, around, _) returned circle {
+    any Circle.of(radius, around) returned circle {
       radius == n and around == center and print_summary(circle, shows_center) returned _
     }
   }
@@ -128,12 +129,10 @@ spec fn Search.is_met_by(self, count: Int, n: Fraction, center: Center) -> Bool 
 }
 
 fn find_smallest(count: PointCount, search: Search, center: Center) -> Circle {
-  // The circle has the points that were asked for.
+  // The circle has the points that were asked for, and no composite can spoil its count.
   claim if succeeds {
     n = result.squared_radius
-    result.center == center
-      and search.is_met_by(count, n, center)
-      and result.predicted_count() == count_around(n, center.offset)
+    result.center == center and search.is_met_by(count, n, center) and result.has_true_primes()
   }
 
   // No smaller one has. For no points at all, only whole squared radii compete.
@@ -159,6 +158,12 @@ fn find_smallest(count: PointCount, search: Search, center: Center) -> Circle {
 
 fn print_summary(circle: Circle, shows_center: Bool) {
   claim if succeeds { io.printed() == summary.describe(circle, shows_center) }
+
+  // Unless the prime test was fooled, the first line has the circle's true count.
+  claim if succeeds and circle.has_true_primes() {
+    count = count_around(circle.squared_radius, circle.center.offset)
+    io.printed() is some(text) and count_line(count).is_prefix_of(text)
+  }
 
   io.write_stdout(summary.describe(circle, shows_center))
 }
@@ -230,7 +235,7 @@ fn main() -> u8 {
       cli.Error(mistake) => refuse(:bad_input, "{mistake} (see --help)")
       listing.Refusal(:no_points(reason)) =>
         refuse(:nothing_found, "no points: {summary.explain(reason)}")
-      listing.Refusal(:too_large) | circle.TooManyPoints(_) =>
+      listing.Refusal(:too_large) =>
         refuse(:bad_input, "that circle can be counted, but is too large to list")
       halves.Refusal(:impossible(count, middle, spot)) => {
         place = if middle == origin { "the origin" } else { "{middle}" }

@@ -7,7 +7,7 @@
 part proofs/at_least, proofs/exactly
 
 import big { Nat, power }
-import ./factorization { Factorization, choices_in }
+import ./factorization { Factorization, are_prime, choices_in }
 import ./factoring { Factoring }
 import ./naturals { is_less, nat }
 import ./primes { PrimeTable, seems_prime, test_is_exact_on_words }
@@ -54,7 +54,8 @@ pub fn with_exactly(count: PointCount) -> Factorization? {
   }
 
   claim if succeeds and result is some(found) {
-    if count > 1 { has_only_split_primes(found) } else { found is not :complete(_) }
+    are_prime(found.primes())
+      and if count > 1 { has_only_split_primes(found) } else { found is not :complete(_) }
   }
 
   proof counts_of_tiny_circles()
@@ -228,7 +229,7 @@ pub fn with_at_least(count: PointCount) -> Factorization {
   // The circle has enough points, and no smaller one has.
   claim count_on(result.number()) == result.ways() >= count
   claim every smaller in 0..result.number() { count_on(smaller) < count }
-  claim if count > 1 { has_only_split_primes(result) }
+  claim are_prime(result.primes()) and if count > 1 { has_only_split_primes(result) }
 
   proof counts_of_tiny_circles()
   if count <= 1 { return :zero }

@@ -12,18 +12,15 @@ pub spec fn count_line(count: Int) -> List<u8> { "points: " + signed_decimal(cou
 
 pub fn describe(circle: Circle, shows_center: Bool) -> Text {
   // It begins with the circle's count and its squared radius.
-  claim (count_line(circle.predicted_count()) + radius_line(circle.squared_radius)).is_prefix_of(
-    result
-  )
+  claim (
+    count_line(circle.point_count().value()) + radius_line(circle.squared_radius)
+  ).is_prefix_of(result)
 
-  n = circle.squared_radius
+  (count, n) = (circle.point_count(), circle.squared_radius)
   center_line = if shows_center { "center: {circle.center}\n" } else { "" }
-  heading = "points: {circle.point_count()}\n{radius_line(n)}{center_line}"
-  match circle.points {
-    :center_alone => heading
-    :empty(reason) => "{heading}reason: {explain(reason)}\n"
-    :spokes(_, _) => heading + describe_factors(n)
-  }
+  heading = "points: {count}\n{radius_line(n)}{center_line}"
+  if count.is_zero() { return "{heading}reason: {explain(circle.why_empty())}\n" }
+  if circle.spokes is :zero_length { heading } else { heading + describe_factors(n) }
 }
 
 fn radius_line(n: Fraction) -> Text {

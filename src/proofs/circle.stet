@@ -8,6 +8,16 @@ proof fn count_of_radius_zero(n: Fraction, offset: Offset) {
   spokes.empty_spoke_lands_from_the_grid(offset)
 }
 
+proof fn every_way_lands(factors: [Power], offset: Offset) {
+  require offset.scale == 1
+  claim if allow_points(factors) {
+    spokes.landings_on(product_of(factors), offset) == 4 * factorization.choices_in(factors)
+  }
+
+  spokes.every_spoke_lands_from_the_grid(product_of(factors), offset)
+  if allow_points(factors) { factorization.prediction_is_right(factors) }
+}
+
 // An obstacle of the two sides multiplied together is one of a spoke's squared length too.
 proof fn obstacle_rules_out(prime: Int, reduced: Fraction, n: Fraction, offset: Offset) {
   require reduced.equals(n), prime % 4 == 3
