@@ -3,9 +3,6 @@ import ./center { Scale }
 import ./pieces { piece_count }
 import ./product { Power }
 
-// No list may take more than this.
-pub const limit = 4e9
-
 // Some complex integers: how many there are, and the length of their norm in bits.
 pub data Extent { count: F64, bits: F64 }
 

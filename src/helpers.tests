@@ -1,17 +1,10 @@
 import big { Nat }
 import math { tau }
-import ./center { Offset }
 import ./naturals { nat, subtract }
-import ./plan { Plan }
-import ./product { Power }
 
 pub fn number(digits: Str) -> Nat { Nat.parse_decimal(digits) else panic("expected digits") }
 
 pub fn mersenne(bits: Size) -> Nat { subtract(nat(1).shl(bits), nat(1)) }
-
-pub fn plan_for(factors: [Power], offset: Offset) -> Plan {
-  Plan.of(factors, offset) else panic("expected a circle that can be listed")
-}
 
 pub fn is_prime_by_division(n: Int) -> Bool {
   if n < 2 { return false }

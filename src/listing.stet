@@ -5,12 +5,12 @@ part proofs/listing
 import big { Integer, Nat }
 import io
 import parallel
+import ./admission { Refusal }
 import ./audit { Audit }
 import ./center { Center, Offset, Scale, origin }
-import ./crowding
 import ./fraction { Fraction }
 import ./mirrors
-import ./circle { Circle, Reason }
+import ./circle { Circle }
 import ./plan { Plan }
 import ./product { Power, product_of }
 import ./sweep { Packed, Sweep }
@@ -24,11 +24,6 @@ import ./theory/spokes {
   all_land, count_around, end_of, has_all, is_on, is_spoke_norm, lands, spoke_to,
 }
 import ./words { DecimalWriter }
-
-pub type Refusal = no_points(Reason) | too_large
-
-// A longer list could never be finished.
-const max_points = 1 << 48
 
 // What each line stands for.
 pub type Layout = by_point | by_family
@@ -153,37 +148,24 @@ pub fn print_points(circle: Circle, layout: Layout) {
     circle.point_count().is_zero() and reason == circle.why_empty()
   }
 
-  match circle.spokes {
-    :zero_length => {
+  match admission.admit(circle) {
+    :center_alone => {
       ending = if layout == :by_family { " 1\n" } else { "\n" }
       io.write_stdout("{circle.center.corner.x} {circle.center.corner.y}{ending}")
       proof center_makes_listing(circle.squared_radius, circle.center, layout)
     }
-    :ruled_out(reason) => fail Refusal.no_points(reason)
-    :factored(factors) => {
-      offset = circle.center.offset
-      if not offset.is_whole() and crowding.least_count(factors, offset) > F64(max_points) {
-        fail Refusal.too_large
-      }
-
-      predicted = circle.point_count()
-      if predicted.is_zero() { fail Refusal.no_points(circle.why_empty()) }
-      count = predicted.to_integer().to_int() else fail Refusal.too_large
-      if count > max_points { fail Refusal.too_large }
-      print_quadrants(circle, factors, count, layout)
-    }
+    :spokes(count, factors, plan) => print_quadrants(circle, factors, plan, count, layout)
   }
 }
 
 // For each quadrant, the grid is turned so that it's the first, which is the one that can be swept.
-fn print_quadrants(circle: Circle, factors: [Power], count: Int, layout: Layout) {
+fn print_quadrants(circle: Circle, factors: [Power], plan: Plan, count: Int, layout: Layout) {
   proved require is_spoke_norm(product_of(factors), circle.squared_radius, circle.center.offset)
   claim if succeeds {
     is_listing(io.printed(), circle.squared_radius, circle.center, layout, count)
   }
 
   center = circle.center
-  plan = Plan.of(factors, center.offset) else fail Refusal.too_large
   squared_radius = product.multiply_out(factors)
   var offset = center.offset, printed_count = 0
   var sweep = Sweep(Tables(plan), squared_radius, offset.scale)

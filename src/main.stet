@@ -1,6 +1,7 @@
 import cli
 import io
 import system
+import ./admission
 import ./center { Center, origin }
 import ./fraction { Fraction }
 import ./halves { PointCount }
@@ -75,12 +76,12 @@ fn list_points(n: Fraction, center: Center, layout: Layout) {
   }
 
   // It only says that there are no points if that's so.
-  claim if fails listing.Refusal.no_points(:obstacle(prime, _)) and is_prime(prime.value()) {
+  claim if fails admission.Refusal.no_points(:obstacle(prime, _)) and is_prime(prime.value()) {
     count_around(n, center.offset) == 0
   }
 
   // The reason that it gives is the one that factoring n turned up.
-  claim if fails listing.Refusal.no_points(reason) {
+  claim if fails admission.Refusal.no_points(reason) {
     any Circle.of(radius, around) returned circle {
       radius == n
         and around == center
@@ -233,9 +234,9 @@ fn main() -> u8 {
   run_command_line() catch e {
     return match e {
       cli.Error(mistake) => refuse(:bad_input, "{mistake} (see --help)")
-      listing.Refusal(:no_points(reason)) =>
+      admission.Refusal(:no_points(reason)) =>
         refuse(:nothing_found, "no points: {summary.explain(reason)}")
-      listing.Refusal(:too_large) =>
+      admission.Refusal(:too_large) =>
         refuse(:bad_input, "that circle can be counted, but is too large to list")
       halves.Refusal(:impossible(count, middle, spot)) => {
         place = if middle == origin { "the origin" } else { "{middle}" }

@@ -13,12 +13,12 @@ import ./pruning { Counts, counts_of, useful_products }
 // are worth keeping after the first k.
 pub data Side { factors: List<Power>, useful: List<Counts> }
 
-// Only this module can make a plan, so no tables are built without a check of their size.
 pub type Plan {
   pub readonly rows: Side,
   pub readonly columns: Side,
   pub readonly fixed: List<Power>,  // These have one piece each, so they add no entries.
   pub readonly scale: Scale,
+  pub readonly bytes: F64,  // The estimate for the tables, and the sweep through them.
 }
 
 pub spec fn Plan.norm(self) -> Int {
@@ -26,15 +26,11 @@ pub spec fn Plan.norm(self) -> Int {
 }
 
 // `factors` are the prime factors of a circle that has points. Those that divide the center's scale
-// go in the columns, and may come twice. Returns none if the list would take too much memory.
-pub fn Plan.of(factors: [Power], offset: Offset) -> Plan? {
-  claim if result is some(plan) { plan.norm() == product_of(factors) }
+// go in the columns, and may come twice.
+pub fn Plan.of(factors: [Power], offset: Offset) -> Plan {
+  claim result.norm() == product_of(factors)
 
-  // This comes first, since planning takes a step for each piece.
   scale = offset.scale
-  room = footprint.limit - footprint.of_factors(factors, scale)
-  if room < 0.0 { return none }
-
   (fixed, order) = line_up(factors, scale)
   var fixed_class = Class.one(scale)
   for factor in fixed {
@@ -54,9 +50,14 @@ pub fn Plan.of(factors: [Power], offset: Offset) -> Plan? {
   bytes =
     cuts.map(cut => table_bytes(rows.growth(cut), columns.growth(order.size - cut), fixed_bits))
   best = bytes.find_min_by(size => size) else panic("the columns can take every factor")
-  if bytes[best] > room { return none }
   proof ends_make_the_line(order, best)
-  Plan { rows: rows.first(best), columns: columns.first(order.size - best), fixed, scale }
+  Plan {
+    rows: rows.first(best),
+    columns: columns.first(order.size - best),
+    fixed,
+    scale,
+    bytes: bytes[best],
+  }
 }
 
 proof fn ends_make_the_line(line: [Power], cut: Int) {

@@ -1,5 +1,4 @@
 import ./center { Center }
-import ./helpers { plan_for }
 import ./tables { Tables }
 
 type Few = Int where 1 <= it <= 4
@@ -12,18 +11,13 @@ test "a plan counts the entries that its tables get" (scale: Scale, exponents: [
 
   // A plan is only made for a circle that has points, and such a spoke lands from no center.
   if spoke.x.gcd(spoke.y).gcd(scale) != 1 { return }
-  plan = plan_for(factors, Center.parse("-{spoke.x}/{scale},-{spoke.y}/{scale}").offset)
+  plan = Plan.of(factors, Center.parse("-{spoke.x}/{scale},-{spoke.y}/{scale}").offset)
   tables = Tables(plan)
   expect F64(tables.rows.size) == plan.rows.extent(plan.rows.factors.size).count
   expect F64(tables.columns.size) == plan.columns.extent(plan.columns.factors.size).count
 }
 
 test "a long fixed factor keeps one table short, since each of its entries is as long" {
-  plan = plan_for(product.parse("2^1000000 * 5 * 13 * 17 * 29"), center.origin.offset)
+  plan = Plan.of(product.parse("2^1000000 * 5 * 13 * 17 * 29"), center.origin.offset)
   expect plan.rows.factors.is_empty() and plan.columns.factors.size == 4
-}
-
-test "a list that has been seen to fit has a plan" {
-  n = each("5^41000", "5^1200 * 13^1200 * 17^1200", "5^27000 * 13^27000", "2^520000001")
-  expect Plan.of(product.parse(n), center.origin.offset) is not none
 }

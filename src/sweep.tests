@@ -1,5 +1,5 @@
 import ./center { Center, origin }
-import ./helpers { plan_for }
+import ./plan { Plan }
 import ./naturals { nat }
 import ./product { Power }
 import ./two_squares
@@ -42,7 +42,7 @@ fn plain_points(factors: [Power]) -> List<Gaussian> {
 fn expect_plain_points(primes: Str) {
   factors = product.parse(primes)
   expected = plain_points(factors)
-  var sweep = Sweep(Tables(plan_for(factors, origin.offset)), product.multiply_out(factors), 1)
+  var sweep = Sweep(Tables(Plan.of(factors, origin.offset)), product.multiply_out(factors), 1)
   for _ in 0..2 { expect sweep.drain(origin.offset) == expected }
 }
 
@@ -81,6 +81,6 @@ test "from an offset, it yields the plain version's spokes that end on the grid"
   all = plain_points(factors)
   spoke = all[chosen % all.size]
   offset = Center.parse("-{spoke.x}/{scale},-{spoke.y}/{scale}").offset
-  var sweep = Sweep(Tables(plan_for(factors, offset)), product.multiply_out(factors), offset.scale)
+  var sweep = Sweep(Tables(Plan.of(factors, offset)), product.multiply_out(factors), offset.scale)
   expect sweep.drain(offset) == all.filter(other => ends_on_grid(other, offset))
 }

@@ -1,23 +1,22 @@
 import ./center { Offset }
-import ./helpers { plan_for }
 import ./naturals { nat }
 import ./primes
 import ./tally
 
 test "the tables of 2 * 3^2 * 5^2 * 13, worked by hand" {
-  expect Tables(plan_for(product.parse("2 * 3^2 * 5^2 * 13"), center.origin.offset)) == Tables {
+  expect Tables(Plan.of(product.parse("2 * 3^2 * 5^2 * 13"), center.origin.offset)) == Tables {
     rows: [Gaussian(15, 3), Gaussian(3, 15)],
     columns: [Gaussian(5, 0), Gaussian(4, 3), Gaussian(3, 4)],
   }
 }
 
 test "the tables stay balanced when the largest exponent comes last" {
-  tables = Tables(plan_for(product.parse("5 * 13 * 17 * 29 * 37^15"), center.origin.offset))
+  tables = Tables(Plan.of(product.parse("5 * 13 * 17 * 29 * 37^15"), center.origin.offset))
   expect tables.rows.size == 16 and tables.columns.size == 16
 }
 
 test "a prime that divides the scale gives one useful column, however high its power" {
-  tables = Tables(plan_for(product.parse("5^1000 * 13"), Offset { x: 1, y: 2, scale: 5 }))
+  tables = Tables(Plan.of(product.parse("5^1000 * 13"), Offset { x: 1, y: 2, scale: 5 }))
   expect tables.rows == [Gaussian(3, 2), Gaussian(2, 3)] and tables.columns.size == 1
 }
 
@@ -39,6 +38,6 @@ test "the tables have about the square root of the count, whichever primes the c
 
   offset = center.Center.parse("{spoke.x.neg()}/101,{spoke.y.neg()}/101").offset
   count = tally.count_landings(factors, offset).to_integer().to_int() else panic("it's small")
-  tables = Tables(plan_for(factors, offset))
+  tables = Tables(Plan.of(factors, offset))
   expect max(tables.rows.size, tables.columns.size) <= 2 * count.isqrt()
 }
