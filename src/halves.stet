@@ -5,10 +5,10 @@
 part proofs/halves
 
 import ./center { Center, Offset }
+import ./circle { Circle }
 import ./factorization { Factorization, are_prime }
 import ./fraction { Fraction }
 import ./naturals { nat }
-import ./circle { Circle }
 import ./primes { test_is_exact_on_words }
 import ./product
 import ./smallest { has_only_split_primes }

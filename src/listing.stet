@@ -8,25 +8,20 @@ import parallel
 import ./admission { Refusal }
 import ./audit { Audit }
 import ./center { Center, Offset, Scale, origin }
-import ./fraction { Fraction }
-import ./mirrors
 import ./circle { Circle }
+import ./layout { Layout }
+import ./mirrors
 import ./plan { Plan }
 import ./product { Power, product_of }
 import ./sweep { Packed, Sweep }
 import ./tables { Tables }
-import ./theory/angles { go_around, has_smaller_angle, quadrant_of, turn, turn_all }
+import ./theory/angles { go_around, quadrant_of, turn, turn_all }
 import ./theory/congruence { divides_sum }
 import ./theory/divisors { divides, quotient }
-import ./theory/families { are_mirror_images, are_unrelated, family_of, starts_family }
+import ./theory/listings { coordinates_of, count_for, end_lines, has_lines_of_both, is_listing }
 import ./theory/points { Point }
-import ./theory/spokes {
-  all_land, count_around, end_of, has_all, is_on, is_spoke_norm, lands, spoke_to,
-}
+import ./theory/spokes { all_land, end_of, is_spoke_norm, lands }
 import ./words { DecimalWriter }
-
-// What each line stands for.
-pub type Layout = by_point | by_family
 
 // Some of a list, and the number of points that it stands for.
 type Lines { text: List<u8> = [], point_count: Int = 0 }
@@ -45,98 +40,6 @@ const batch_words = 1 << 15
 // A batch is formatted in this many parts, which the cores share.
 const parts_in_batch = 16
 
-spec fn coordinates_of(point: Point) -> List<u8> {
-  signed_decimal(point.x) + [' '] + signed_decimal(point.y)
-}
-
-// The number of points that a spoke's line stands for.
-spec fn Layout.size_of(self, spoke: Point, offset: Offset) -> Int {
-  if self == :by_family { family_of(spoke, offset).size } else { 1 }
-}
-
-spec fn line_of(point: Point, center: Center, layout: Layout) -> List<u8> {
-  size = layout.size_of(spoke_to(point, center), center.offset)
-  match layout {
-    :by_point => coordinates_of(point) + ['\n']
-    :by_family => coordinates_of(point) + [' '] + decimal(size) + ['\n']
-  }
-}
-
-pub spec fn lines_of(points: [Point], center: Center, layout: Layout) -> List<u8> {
-  points.flat_map(point => line_of(point, center, layout))
-}
-
-// The points are all on the circle, and each has a greater angle than every one before it.
-spec fn go_around_center(points: [Point], n: Fraction, center: Center) -> Bool {
-  every j, point in points {
-    is_on(point, n, center) and every i in 0..j {
-      has_smaller_angle(spoke_to(points[i], center), spoke_to(point, center))
-    }
-  }
-}
-
-// Each point is the first of its family, and no two are of the same one.
-spec fn start_families(points: [Point], center: Center) -> Bool {
-  every j, point in points {
-    starts_family(spoke_to(point, center), center.offset) and every i in 0..j {
-      not are_mirror_images(spoke_to(points[i], center), spoke_to(point, center))
-    }
-  }
-}
-
-spec fn has_all_families(points: [Point], n: Fraction, center: Center) -> Bool {
-  every point: Point {
-    not is_on(point, n, center) or any first in points {
-      are_mirror_images(spoke_to(first, center), spoke_to(point, center))
-    }
-  }
-}
-
-pub spec data Listing { points: List<Point> }
-
-// The text's lines are different points of the circle, in order of angle around its center, and
-// they stand for `count` points in all. If that's the true count, no point is missing.
-pub spec fn is_listing(
-  text: [u8]?,
-  n: Fraction,
-  center: Center,
-  layout: Layout,
-  count: Int,
-) -> Bool {
-  opaque
-
-  is_true_count = count == count_around(n, center.offset)
-  any listing: Listing {
-    points = listing.points
-    text == lines_of(points, center, layout)
-      and go_around_center(points, n, center)
-      and points.all_distinct(point => point)
-      and match layout {
-        :by_point => points.size == count and if is_true_count { has_all(points, n, center) }
-        :by_family => start_families(points, center)
-          and points.sum(point => family_of(spoke_to(point, center), center.offset).size) == count
-          and if is_true_count { has_all_families(points, n, center) }
-      }
-  }
-}
-
-pub proof fn equal_radii_have_one_listing(
-  text: [u8]?,
-  a: Fraction,
-  b: Fraction,
-  center: Center,
-  layout: Layout,
-  count: Int,
-) {
-  require a.equals(b), is_listing(text, a, center, layout, count)
-  claim is_listing(text, b, center, layout, count)
-
-  spokes.equal_radii_have_one_count(a, b, center.offset)
-  prove every point: Point { is_on(point, a, center) == is_on(point, b, center) } by {
-    spokes.equal_radii_have_one_norm(spoke_to(point, center).norm(), a, b, center.offset)
-  }
-}
-
 pub fn print_points(circle: Circle, layout: Layout) {
   claim if succeeds {
     count = circle.point_count().value()
@@ -152,7 +55,7 @@ pub fn print_points(circle: Circle, layout: Layout) {
     :center_alone => {
       ending = if layout == :by_family { " 1\n" } else { "\n" }
       io.write_stdout("{circle.center.corner.x} {circle.center.corner.y}{ending}")
-      proof center_makes_listing(circle.squared_radius, circle.center, layout)
+      proof listings.center_makes_listing(circle.squared_radius, circle.center, layout)
     }
     :spokes(count, factors, plan) => print_quadrants(circle, factors, plan, count, layout)
   }
@@ -191,7 +94,7 @@ fn print_quadrants(circle: Circle, factors: [Power], plan: Plan, count: Int, lay
           + count_for(turn_all(audit.accepted, turns), center.offset, layout)
       invariant audit.circle() == product_of(factors) and audit.offset == offset
 
-      proof lines_join(audit.accepted, points.values(), turns, center, layout)
+      proof listings.lines_join(audit.accepted, points.values(), turns, center, layout)
 
       // One core sweeps the next batch, while the others check and format this one.
       (lines, next) = parallel.both_complete(
@@ -212,18 +115,19 @@ fn print_quadrants(circle: Circle, factors: [Power], plan: Plan, count: Int, lay
   }
 
   if printed_count != count { panic("the points don't match the predicted count") }
-  proof spokes_make_listing(listed, product_of(factors), circle.squared_radius, center, layout)
+  proof listings.spokes_make_listing(
+    listed,
+    product_of(factors),
+    circle.squared_radius,
+    center,
+    layout,
+  )
 }
 
 // A batch's text is held all at once, and a line is as long as its spoke or its center.
 fn points_in_batch(width: Size, center: Center) -> Size {
   center_width = max(center.corner.x.magnitude.limbs.size, center.corner.y.magnitude.limbs.size)
   batch_words.ceil_div(max(width, center_width))
-}
-
-// Once every family has its line, the rest of the turn has only their images, and isn't swept.
-fn Layout.ends_early(self, printed_count: Int, count: Int) -> Bool {
-  self == :by_family and printed_count == count
 }
 
 fn checked_lines(
@@ -296,7 +200,7 @@ fn format_part(
 
     spec spoke = turn(points.value_at(at), Int(quadrant))
     proof runs_join(points, start, at, at + 1, quadrant, center, layout)
-    proof lines_of_one(spoke, center, layout)
+    proof listings.lines_of_one(spoke, center, layout)
     size = match layout {
       :by_point => 1
       :by_family => mirrors.family_size(

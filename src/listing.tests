@@ -1,4 +1,5 @@
 import system { FakeStdout }
+import ./fraction
 import ./gaussian { Gaussian }
 import ./naturals { nat }
 import ./primes

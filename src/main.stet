@@ -3,14 +3,16 @@ import io
 import system
 import ./admission
 import ./center { Center, origin }
+import ./circle { Circle }
 import ./fraction { Fraction }
 import ./halves { PointCount }
-import ./listing { Layout, is_listing }
-import ./circle { Circle }
+import ./layout { Layout }
+import ./listing
 import ./primes { test_is_exact_on_words }
 import ./product
 import ./summary { count_line }
 import ./theory/divisors { is_prime }
+import ./theory/listings { is_listing }
 import ./theory/spokes { count_around }
 
 // Finds the whole points on the circle (x - X)^2 + (y - Y)^2 = N. Write N as a number or a product,
@@ -93,7 +95,7 @@ fn list_points(n: Fraction, center: Center, layout: Layout) {
 
   found = Circle.of(n, center)
   listing.print_points(found, layout)
-  proof listing.equal_radii_have_one_listing(
+  proof listings.equal_radii_have_one_listing(
     io.printed(),
     found.squared_radius,
     n,

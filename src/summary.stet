@@ -1,7 +1,7 @@
 // Describes a circle in words.
+import ./circle { Circle, Reason }
 import ./fraction { Fraction }
 import ./naturals { is_one }
-import ./circle { Circle, Reason }
 import ./product { Power }
 import ./two_squares
 
