@@ -2,37 +2,25 @@
 // By family, it prints just the first of each family of mirror images, and the family's size.
 part proofs/listing
 
-import big { Integer, Nat }
 import io
 import parallel
 import ./admission { Refusal }
 import ./audit { Audit }
-import ./center { Center, Offset, Scale, origin }
+import ./center { Center, Offset }
 import ./circle { Circle }
 import ./layout { Layout }
-import ./mirrors
+import ./lines { Lines, are_in_place, run_of, runs_join }
 import ./plan { Plan }
 import ./product { Power, product_of }
+import ./quadrants { Quadrant }
 import ./sweep { Packed, Sweep }
 import ./tables { Tables }
 import ./theory/angles { go_around, quadrant_of, turn, turn_all }
 import ./theory/congruence { divides_sum }
-import ./theory/divisors { divides, quotient }
-import ./theory/listings { coordinates_of, count_for, end_lines, has_lines_of_both, is_listing }
+import ./theory/divisors { divides }
+import ./theory/listings { count_for, end_lines, is_listing }
 import ./theory/points { Point }
-import ./theory/spokes { all_land, end_of, is_spoke_norm, lands }
-import ./words { DecimalWriter }
-
-// Some of a list, and the number of points that it stands for.
-type Lines { text: List<u8> = [], point_count: Int = 0 }
-
-// How each quadrant's points are made from those of the first.
-table Quadrant | is_swapped: Bool | is_left: Bool | is_below: Bool {
-  first        | false            | false         | false
-  second       | true             | true          | false
-  third        | false            | true          | true
-  fourth       | true             | false         | true
-}
+import ./theory/spokes { all_land, is_spoke_norm, lands }
 
 // Points are handled in batches of about this many words for each coordinate.
 const batch_words = 1 << 15
@@ -147,7 +135,7 @@ fn checked_lines(
   (parts, is_right) = parallel.both_complete(
     () => parallel.filled_by(
       parts_in_batch,
-      part => format_part(points, part, quadrant, center, layout),
+      part => lines_of_part(points, part, quadrant, center, layout),
     ),
     () => audit.accepts(points),
   )
@@ -173,7 +161,7 @@ fn checked_lines(
   lines
 }
 
-fn format_part(
+fn lines_of_part(
   points: Packed,
   part: Int,
   quadrant: Quadrant,
@@ -181,106 +169,11 @@ fn format_part(
   layout: Layout,
 ) -> Lines {
   require 0 <= part < parts_in_batch
-
-  // The audit is still checking the points, so this says nothing of those that it would refuse.
   claim if are_in_place(points.values(), Int(quadrant), center.offset) {
     run = run_of(points, part_start(points, part), part_start(points, part + 1), quadrant)
     result.are_for(run, center, layout)
   }
 
-  var text = List<u8>(), point_count = 0, digits = DecimalWriter(points.width)
-  is_origin = center == origin
-  start = points.count * part / parts_in_batch
-  for at in start..points.count * (part + 1) / parts_in_batch {
-    invariant if are_in_place(points.values(), Int(quadrant), center.offset) {
-      run = run_of(points, start, at, quadrant)
-      text == end_lines(run, center, layout)
-        and point_count == count_for(run, center.offset, layout)
-    }
-
-    spec spoke = turn(points.value_at(at), Int(quadrant))
-    proof runs_join(points, start, at, at + 1, quadrant, center, layout)
-    proof listings.lines_of_one(spoke, center, layout)
-    size = match layout {
-      :by_point => 1
-      :by_family => mirrors.family_size(
-        mirrors.sector(points.x(at), points.y(at), Int(quadrant)),
-        center.offset,
-      )
-    }
-
-    if size == 0 { continue }
-    if is_origin {
-      prove end_of(spoke, center) == spoke
-      format_point(points, at, quadrant, edit digits, edit text)
-    } else {
-      format_end(points, at, quadrant, center, edit text)
-    }
-
-    if layout == :by_family {
-      text.push(' ')
-      text.extend_number(size, 10)
-    }
-
-    text.push('\n')
-    point_count += size
-  }
-
-  Lines { text, point_count }
-}
-
-// Around the origin, a spoke is its own end, so its words can be written as they are.
-inline fn format_point(
-  points: Packed,
-  at: Size,
-  quadrant: Quadrant,
-  edit digits: DecimalWriter,
-  edit text: List<u8>,
-) {
-  claim text == old text + coordinates_of(turn(points.value_at(at), Int(quadrant)))
-
-  (x, y) = if quadrant.is_swapped {
-    (points.y(at), points.x(at))
-  } else {
-    (points.x(at), points.y(at))
-  }
-
-  if quadrant.is_left and not words.is_zero(x) { text.push('-') }
-  digits.write(x, edit text)
-  text.push(' ')
-  if quadrant.is_below and not words.is_zero(y) { text.push('-') }
-  digits.write(y, edit text)
-}
-
-fn format_end(points: Packed, at: Size, quadrant: Quadrant, center: Center, edit text: List<u8>) {
-  claim text == old text + coordinates_of(end_of(turn(points.value_at(at), Int(quadrant)), center))
-
-  (x, y) = if quadrant.is_swapped {
-    (points.y(at), points.x(at))
-  } else {
-    (points.x(at), points.y(at))
-  }
-
-  Center { corner, offset } = center
-  write_coordinate(signed(quadrant.is_left, x), corner.x, offset.x, offset.scale, edit text)
-  text.push(' ')
-  write_coordinate(signed(quadrant.is_below, y), corner.y, offset.y, offset.scale, edit text)
-}
-
-fn signed(is_negative: Bool, size: [u64]) -> Integer {
-  Integer.from_sign_and_magnitude(is_negative, Nat.from_limbs(size))
-}
-
-fn write_coordinate(
-  steps: Integer,
-  corner: Integer,
-  start: Int,
-  scale: Scale,
-  edit text: List<u8>,
-) {
-  claim text == old text + signed_decimal(corner.value() + quotient(steps.value() + start, scale))
-
-  division =
-    steps.add_int(start).div_rem_truncated(Integer.from_int(scale)) else panic("a scale is zero")
-  text.extend(corner.add(division.quotient).decimal())
+  (start, end) = (points.count * part / parts_in_batch, points.count * (part + 1) / parts_in_batch)
+  Lines.of_run(points, start, end, quadrant, center, layout)
 }

@@ -1,3 +1,4 @@
+import big { Integer }
 import system { FakeStdout }
 import ./fraction
 import ./gaussian { Gaussian }
