@@ -5,6 +5,7 @@ import ./gaussian { Gaussian }
 import ./naturals { nat }
 import ./primes
 import ./helpers { SmallCircle, Through, points_by_search, small_circles }
+import ./center { Center }
 
 with Stdout = FakeStdout.new()
 
