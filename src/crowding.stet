@@ -1,11 +1,10 @@
 // Finds a quick lower bound on the number of spokes that end on the grid. Counting them exactly can
 // take minutes, when the count has thousands of digits.
 import ./center { Offset, Scale }
-import ./factorization { kind }
 import ./classes { Class }
 import ./pieces { divides_scale, piece_classes }
 import ./product { Power }
-import ./two_squares
+import ./two_squares { kind }
 
 // It's 0 just if no spoke lands.
 pub fn least_count(factors: [Power], offset: Offset) -> F64 {
@@ -19,7 +18,7 @@ pub fn least_count(factors: [Power], offset: Offset) -> F64 {
       continue
     }
 
-    z = two_squares.split(factor.base)
+    z = two_squares.of(factor.base)
     both = [Class.of(z, scale), Class.of(z.conjugate(), scale)]
     var copies = 0
     while copies < factor.exponent {

@@ -8,6 +8,7 @@ import ./theory/divisors { divides, exponent_in, is_prime }
 import ./theory/jacobi
 import ./theory/obstacles
 import ./theory/points { count_on }
+import ./two_squares { kind }
 
 pub type Factorization =
   | zero
@@ -71,19 +72,6 @@ pub proof fn prediction_is_right(factors: [Power]) {
   } else {
     jacobi.count_on_unit_circle()
   }
-}
-
-// What a prime does among the complex integers.
-pub type Kind =
-  | ramified  // 2 is (1 + i)(1 - i), and those are a right angle apart, so it adds no points.
-  | split     // A prime 4k + 1 is (a + bi)(a - bi), so each copy of it offers a choice.
-  | inert     // A prime 4k + 3 stays whole, so a pair of copies can only scale the circle.
-
-pub fn kind(prime: Nat) -> Kind {
-  claim (result == :split) == (prime.value() % 4 == 1)
-  claim (result == :inert) == (prime.value() % 4 == 3)
-
-  if not prime.has_bit(0) { :ramified } else if prime.has_bit(1) { :inert } else { :split }
 }
 
 // This stops at the first obstacle, since the rest may be too hard to factor.

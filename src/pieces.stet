@@ -1,12 +1,11 @@
 // The complex integers whose norm is one power of a prime. Each spoke is a product of such pieces.
 import big { power }
 import ./center { Scale }
-import ./factorization { kind }
 import ./classes { Class }
 import ./gaussian { Gaussian }
 import ./naturals { modulo, nat }
 import ./product { Power }
-import ./two_squares
+import ./two_squares { kind }
 
 pub fn divides_scale(factor: Power, scale: Scale) -> Bool {
   modulo(nat(scale), factor.base).is_zero()
@@ -25,17 +24,17 @@ pub fn pieces_of(factor: Power, scale: Scale) -> List<Gaussian> {
 
   Power { base: prime, exponent } = factor
   match kind(prime) {
-    :ramified => [two_squares.split(prime).pow(exponent)]
+    :ramified => [two_squares.of(prime).pow(exponent)]
     :inert => {
       proof big.exponents_add(prime.value(), exponent / 2, exponent / 2)
       [Gaussian.real(prime.pow(exponent / 2))]
     }
     // Any other mixture is a multiple of the prime, and such a spoke never ends on the grid.
     :split if exponent > 0 and divides_scale(factor, scale) => {
-      unmixed = two_squares.split(prime).pow(exponent)
+      unmixed = two_squares.of(prime).pow(exponent)
       [unmixed.conjugate(), unmixed]
     }
-    :split => mixtures(two_squares.split(prime), exponent)
+    :split => mixtures(two_squares.of(prime), exponent)
   }
 }
 
@@ -72,7 +71,7 @@ pub fn piece_classes(factor: Power, scale: Scale) -> List<Class> {
     return [Class.of_power(Gaussian.real(prime), exponent / 2, scale)]
   }
 
-  z = two_squares.split(prime)
+  z = two_squares.of(prime)
   copies_of_z: List<Int> = if kind(prime) == :ramified {
     [exponent]
   } else if exponent > 0 and divides_scale(factor, scale) {

@@ -44,8 +44,8 @@ fn describe_factors(n: Fraction) -> Text {
   below = if is_one(n.denominator) { "" } else { " / {n.denominator}" }
   var text = "factors: {product.show(n.numerator)}{below}\n"
   for factor in n.numerator {
-    if not two_squares.can_split(factor.base) { continue }
-    piece = two_squares.split(factor.base)
+    if two_squares.kind(factor.base) == :inert { continue }
+    piece = two_squares.of(factor.base)
     text.add("  {factor.base} = {piece.x}^2 + {piece.y}^2\n")
   }
 

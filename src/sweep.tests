@@ -23,7 +23,7 @@ fn Sweep.drain(edit self, offset: Offset) -> List<Gaussian> {
 fn plain_points(factors: [Power]) -> List<Gaussian> {
   var points: List<Gaussian> = [Gaussian(1, 0)]
   for factor in factors {
-    piece = two_squares.split(factor.base)
+    piece = two_squares.of(factor.base)
     for _ in 0..factor.exponent {
       var next = Set<Gaussian>()
       for point in points {

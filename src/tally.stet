@@ -3,7 +3,6 @@
 // thousand classes at most.
 import big { Nat, power }
 import ./center { Offset }
-import ./factorization { kind }
 import ./classes { Class }
 import ./gaussian { Gaussian }
 import ./naturals { nat }
@@ -13,7 +12,7 @@ import ./theory/divisors { divides, is_prime }
 import ./theory/landings { can_join, hits, lands_after, real }
 import ./theory/points { Point }
 import ./theory/spokes { landings_on }
-import ./two_squares
+import ./two_squares { kind }
 
 type Tally { counts: Map<Class, Nat> = Map() }
 
@@ -185,7 +184,7 @@ fn Tally.times_power(self, factor: Power, offset: Offset, n: ProofOnly<Norm>) ->
     :ramified => @times(Gaussian(1, 1), exponent, offset)
     :inert if exponent % 2 == 1 => Tally {}
     :inert => @times(Gaussian.real(prime), exponent / 2, offset)
-    :split => @times_mixtures(two_squares.split(prime), exponent, offset, n)
+    :split => @times_mixtures(two_squares.of(prime), exponent, offset, n)
   }
 }
 

@@ -1,19 +1,25 @@
-// Splits a prime into two squares, by the method of Hermite and Serret.
+// Writes 2 or a prime 4k + 1 as a sum of two squares, by the method of Hermite and Serret.
 import big { Nat }
 import ./gaussian { Gaussian }
 import ./naturals { is_less, modulo, nat }
 import ./primes
 
-// A prime is a sum of two squares unless it's one less than a multiple of 4.
-pub fn can_split(prime: Nat) -> Bool {
-  claim result == (prime.value() % 4 != 3)
+// What a prime does among the complex integers.
+pub type Kind =
+  | ramified  // 2 is (1 + i)(1 - i), and those are a right angle apart, so it adds no points.
+  | split     // A prime 4k + 1 is (a + bi)(a - bi), so each copy of it offers a choice.
+  | inert     // A prime 4k + 3 stays whole, so a pair of copies can only scale the circle.
 
-  prime.low_bits(2).to_u64() != 3
+pub fn kind(prime: Nat) -> Kind {
+  claim (result == :split) == (prime.value() % 4 == 1)
+  claim (result == :inert) == (prime.value() % 4 == 3)
+
+  if not prime.has_bit(0) { :ramified } else if prime.has_bit(1) { :inert } else { :split }
 }
 
 // Returns the x + yi with x >= y > 0 whose norm is the prime.
-pub fn split(prime: Nat) -> Gaussian {
-  require can_split(prime)
+pub fn of(prime: Nat) -> Gaussian {
+  require kind(prime) != :inert
   claim result.norm() == prime.value()
 
   if prime == nat(2) { return Gaussian(1, 1) }

@@ -9,13 +9,13 @@ test "small primes split just as a search says" {
       if x * x + y * y == prime { expected = Gaussian(x, y) }
     }
 
-    expect can_split(nat(prime)) == (expected is not none)
-    if expected is some(point) { expect split(nat(prime)) == point }
+    expect (kind(nat(prime)) == :inert) == (expected is none)
+    if expected is some(point) { expect of(nat(prime)) == point }
   }
 }
 
 test "a prime of several words splits" {
-  point = split(subtract(nat(1).shl(255), nat(19)))
+  point = of(subtract(nat(1).shl(255), nat(19)))
   expect point.x.magnitude == number("230614434303103947632580767254119327050")
   expect point.y.magnitude == number("68651491678749784955913861047835464643")
 }
