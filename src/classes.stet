@@ -88,7 +88,7 @@ pub fn Class.of_power(z: Gaussian, exponent: Int, scale: Scale) -> Class {
   class
 }
 
-fn Class.pow(self, exponent: Int, scale: Scale) -> Class {
+pub fn Class.pow(self, exponent: Int, scale: Scale) -> Class {
   require exponent >= 0
   claim result.has(@point().power(exponent), scale)
 

@@ -2,9 +2,8 @@
 // take minutes, when the count has thousands of digits.
 import ./center { Offset, Scale }
 import ./classes { Class }
-import ./pieces { divides_scale, piece_classes }
+import ./pieces { Recipe, piece_classes }
 import ./product { Power }
-import ./two_squares { kind }
 
 // It's 0 just if no spoke lands.
 pub fn least_count(factors: [Power], offset: Offset) -> F64 {
@@ -13,12 +12,12 @@ pub fn least_count(factors: [Power], offset: Offset) -> F64 {
   // Each class that can still land has at least `least` spokes.
   var reached = Set.of(classes.units(scale)), least = 1.0
   for factor in factors {
-    if kind(factor.base) != :split or divides_scale(factor, scale) {
+    if not Recipe.of(factor, scale).mixes_freely {
       reached = products(reached, piece_classes(factor, scale), scale)
       continue
     }
 
-    z = two_squares.of(factor.base)
+    z = pieces.seed(factor.base)
     both = [Class.of(z, scale), Class.of(z.conjugate(), scale)]
     var copies = 0
     while copies < factor.exponent {
