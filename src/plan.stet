@@ -9,21 +9,24 @@ import ./pieces { divides_scale, piece_classes, piece_count }
 import ./product { Power, product_of }
 import ./pruning { Counts, counts_of, useful_products }
 
-// A table's factors, in the order that they're multiplied in. `useful[k]` counts the entries that
-// are worth keeping after the first k.
-pub data Side { factors: List<Power>, useful: List<Counts> }
+// What goes in one table.
+pub data Side {
+  factors: List<Power>,     // These are multiplied in first, in this order.
+  useful: List<Counts>,     // Item k counts the entries that are worth keeping after the first k.
+  fixed: List<Power> = [],  // These come last. They have one piece each, so they add no entries.
+}
 
+pub spec fn Side.norm(self) -> Int { product_of(@factors) * product_of(@fixed) }
+
+// The estimate is for just these sides, so `Tables.new` has to follow them, and decides nothing.
 pub type Plan {
   pub readonly rows: Side,
   pub readonly columns: Side,
-  pub readonly fixed: List<Power>,  // These have one piece each, so they add no entries.
   pub readonly scale: Scale,
   pub readonly bytes: F64,  // The estimate for the tables, and the sweep through them.
 }
 
-pub spec fn Plan.norm(self) -> Int {
-  product_of(@rows.factors) * product_of(@columns.factors) * product_of(@fixed)
-}
+pub spec fn Plan.norm(self) -> Int { @rows.norm() * @columns.norm() }
 
 // `factors` are the prime factors of a circle that has points. Those that divide the center's scale
 // go in the columns, and may come twice.
@@ -46,18 +49,35 @@ pub fn Plan.of(factors: [Power], offset: Offset) -> Plan {
   }
 
   fixed_bits = bits_in(fixed)
-  cuts = List.filled_by(order.count(factor => not divides_scale(factor, scale)) + 1, cut => cut)
-  bytes =
-    cuts.map(cut => table_bytes(rows.growth(cut), columns.growth(order.size - cut), fixed_bits))
-  best = bytes.find_min_by(size => size) else panic("the columns can take every factor")
+  free_count = order.count(factor => not divides_scale(factor, scale))
+  cuts = List.filled_by(
+    free_count + 1,
+    at => Cut.of(rows.growth(at), columns.growth(order.size - at), fixed_bits),
+  )
+  best = cuts.find_min_by(cut => cut.bytes) else panic("the columns can take every factor")
+  Cut { rows_take_fixed, bytes } = cuts[best]
   proof ends_make_the_line(order, best)
   Plan {
-    rows: rows.first(best),
-    columns: columns.first(order.size - best),
-    fixed,
+    rows: rows.first(best, fixed: if rows_take_fixed { fixed } else { [] }),
+    columns: columns.first(order.size - best, fixed: if rows_take_fixed { [] } else { fixed }),
     scale,
-    bytes: bytes[best],
+    bytes,
   }
+}
+
+// What comes of cutting the line at some place.
+type Cut { rows_take_fixed: Bool, bytes: F64 }
+
+// The fixed factors lengthen every entry of their table, so they go in the one that has fewer.
+fn Cut.of(rows: Growth, columns: Growth, fixed_bits: F64) -> Cut {
+  rows_take_fixed = rows.after.count < columns.after.count
+  bytes = if rows_take_fixed {
+    footprint.of_tables(rows.lengthened(fixed_bits), columns)
+  } else {
+    footprint.of_tables(rows, columns.lengthened(fixed_bits))
+  }
+
+  Cut { rows_take_fixed, bytes }
 }
 
 proof fn ends_make_the_line(line: [Power], cut: Int) {
@@ -111,8 +131,8 @@ fn share_out(factors: [Power], scale: Scale) -> List<Bool> {
   is_in_front
 }
 
-fn Side.first(self, count: Size) -> Side {
-  Side { factors: @factors[..count], useful: @useful[..count + 1] }
+fn Side.first(self, count: Size, fixed: [Power]) -> Side {
+  Side { factors: @factors[..count], useful: @useful[..count + 1], fixed }
 }
 
 fn Side.extent(self, factor_count: Size) -> Extent {
@@ -121,13 +141,4 @@ fn Side.extent(self, factor_count: Size) -> Extent {
 
 fn Side.growth(self, factor_count: Size) -> Growth {
   Growth { before: @extent(max(factor_count - 1, 0)), after: @extent(factor_count) }
-}
-
-// The fixed factors go in the table that has fewer entries.
-fn table_bytes(rows: Growth, columns: Growth, fixed_bits: F64) -> F64 {
-  if rows.after.count < columns.after.count {
-    footprint.of_tables(rows.lengthened(fixed_bits), columns)
-  } else {
-    footprint.of_tables(rows, columns.lengthened(fixed_bits))
-  }
 }

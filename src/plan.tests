@@ -20,4 +20,5 @@ test "a plan counts the entries that its tables get" (scale: Scale, exponents: [
 test "a long fixed factor keeps one table short, since each of its entries is as long" {
   plan = Plan.of(product.parse("2^1000000 * 5 * 13 * 17 * 29"), center.origin.offset)
   expect plan.rows.factors.is_empty() and plan.columns.factors.size == 4
+  expect product.show(plan.rows.fixed) == "2^1000000" and plan.columns.fixed.is_empty()
 }

@@ -17,18 +17,11 @@ pub fn Tables.new(plan: Plan) -> Tables {
     every column in result.columns { row.norm() * column.norm() == plan.norm() }
   }
 
-  rows = entries(plan.rows, plan.scale)
-  columns = entries(plan.columns, plan.scale)
-  (fixed, one) = (only_product(plan.fixed, plan.scale), Gaussian(1, 0))
-  if rows.size < columns.size {
-    Tables { rows: finished(rows, fixed), columns: finished(columns, one) }
-  } else {
-    Tables { rows: finished(rows, one), columns: finished(columns, fixed) }
-  }
+  Tables { rows: table_for(plan.rows, plan.scale), columns: table_for(plan.columns, plan.scale) }
 }
 
-fn entries(side: Side, scale: Scale) -> List<Gaussian> {
-  claim every entry in result { entry.norm() == product_of(side.factors) }
+fn table_for(side: Side, scale: Scale) -> List<Gaussian> {
+  claim every entry in result { entry.norm() == side.norm() }
 
   var table: List<Gaussian> = [Gaussian(1, 0)]
   for at, factor in side.factors {
@@ -37,7 +30,7 @@ fn entries(side: Side, scale: Scale) -> List<Gaussian> {
     table = products(table, pieces_of(factor, scale), side.useful[at + 1], scale)
   }
 
-  table
+  finished(table, only_product(side.fixed, scale))
 }
 
 // Only the useful products are worked out.
