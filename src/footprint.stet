@@ -1,7 +1,7 @@
 // Estimates how much memory a list needs, in bytes. The estimates are meant to be a little high.
 import ./center { Scale }
 import ./pieces { piece_count }
-import ./product { Power }
+import ./product { Power, bits_in }
 
 // Some complex integers: how many there are, and the length of their norm in bits.
 pub data Extent { count: F64, bits: F64 }
@@ -25,15 +25,6 @@ const scratch_points = 40.0
 // What the sweep keeps for each row and each column, besides its coordinates.
 const row_overhead = 136.0
 const column_overhead = 56.0
-
-pub fn bits_in(factors: [Power]) -> F64 {
-  factors.sum(factor => {
-    // The bits below the top word make no difference.
-    dropped = max(factor.base.bit_length() - 64, 0)
-    top = factor.base.shr(dropped).to_u64() else panic("64 bits fit in a word")
-    (F64(top).log2() + F64(dropped)) * F64(factor.exponent)
-  })
-}
 
 // Each coordinate has half of the norm's bits, rounded up to a whole word.
 fn Extent.packed_bytes(self) -> F64 { @count * (@bits / 8.0 + 16.0) }

@@ -186,6 +186,8 @@ test "a squared radius of over 1,000 digits is shown as a product" with scenario
   with_tool(() => {
     expect run_command("count 10^999").stdout.lines()[1] == "squared radius: 1" + "0".repeat(999)
     expect run_command("count 10^1000").stdout.lines()[1] == "squared radius: 2^1000 * 5^1000"
+    expect run_command("count 2^3321").stdout.lines()[1] == "squared radius: {nat(2).pow(3321)}"
+    expect run_command("count 2^3322").stdout.lines()[1] == "squared radius: 2^3322"
     expect run_command("count 5^999999999999").stdout.lines()[0] == "points: 4000000000000"
   })
 }

@@ -3,10 +3,10 @@
 // counted, by class, before any is made.
 import ./center { Offset, Scale }
 import ./classes { Class }
-import ./footprint { Extent, Growth, bits_in }
+import ./footprint { Extent, Growth }
 import ./naturals { is_less, nat }
 import ./pieces { divides_scale, piece_classes, piece_count }
-import ./product { Power, product_of }
+import ./product { Power, bits_in, product_of }
 import ./pruning { Counts, counts_of, useful_products }
 
 // What goes in one table.

@@ -117,10 +117,13 @@ pub fn multiply_out(powers: [Power]) -> Nat {
   total
 }
 
-// Estimates how many bits a product has, without working it out. If the bases are all above 1, the
-// true number is from one to two times this, plus one.
-pub fn rough_bit_length(powers: [Power]) -> i128 {
-  var total = i128(0)
-  for power in powers { total += i128(power.base.bit_length() - 1) * power.exponent }
-  total
+// Estimates how many bits a product has, without working it out. It's the logarithm to base 2, so
+// a product of 0 has minus infinity.
+pub fn bits_in(powers: [Power]) -> F64 {
+  powers.sum(power => {
+    // The bits below the top word make no difference.
+    dropped = max(power.base.bit_length() - 64, 0)
+    top = power.base.shr(dropped).to_u64() else panic("64 bits fit in a word")
+    (F64(top).log2() + F64(dropped)) * F64(power.exponent)
+  })
 }

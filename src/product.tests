@@ -18,3 +18,12 @@ test "what's shown reads back the same" (first: Power, rest: List<Power>) {
 test "no text makes the parser panic" (text: Text) {
   _ = parse(text) catch _ {}
 }
+
+test "the estimate of a product's length is within a bit of the truth" (base: Nat, exponent: u8) {
+  powers = [
+    Power { base: base.add(nat(1)), exponent: exponent % 16 },
+    Power { base: nat(3), exponent },
+  ]
+  shortfall = F64(multiply_out(powers).bit_length()) - bits_in(powers)
+  expect -0.001 < shortfall < 1.001
+}

@@ -53,7 +53,8 @@ fn describe_factors(n: Fraction) -> Text {
 }
 
 fn show_number(terms: [Power]) -> Text {
-  if product.rough_bit_length(terms) <= 4 * max_digits_shown {
+  // A digit is worth less than four bits, so no number that's short enough is passed over.
+  if product.bits_in(terms) <= F64(4 * max_digits_shown) {
     digits = product.multiply_out(terms).decimal()
     if digits.size <= max_digits_shown { return digits }
   }
