@@ -13,12 +13,36 @@ import ./theory/divisors { divides, exponent_in, is_prime }
 // Rho is the quicker method for factors of up to about ten digits.
 const longest_rho_lap = 1 << 16
 
-// A term that's still to be factored, and the number of attempts on it that have failed.
-type Pending { term: Power, attempts: Int = 0 }
+// The attempts that are made on a term, in order.
+type Attempt =
+  // A root and a short run of rho, and then the prime test. So any later attempt is on a composite.
+  | opening
+  | long_rho
+  | curves(round: Int)
+
+fn Attempt.next(self) -> Attempt {
+  match self {
+    :opening => :long_rho
+    :long_rho => :curves(0)
+    :curves(round) => :curves(round + 1)
+  }
+}
+
+// How many attempts a term has had, once this one is over.
+fn Attempt.ordinal(self) -> Int {
+  match self {
+    :opening => 1
+    :long_rho => 2
+    :curves(round) => 3 + round
+  }
+}
+
+// A term that's still to be factored, and the attempt that's due on it.
+type Pending { term: Power, attempt: Attempt = :opening }
 
 // A term's time, up to the end of its next attempt, is roughly the square of this: arithmetic slows
 // as the square of the length, and each attempt is longer than the last.
-fn Pending.effort(self) -> Int { (@attempts + 1) * @term.base.bit_length() }
+fn Pending.effort(self) -> Int { @attempt.ordinal() * @term.base.bit_length() }
 
 spec fn terms_of(list: [Pending]) -> List<Power> { list.map(pending => pending.term) }
 
@@ -98,13 +122,13 @@ pub fn Factoring.advance(edit self) {
   require not @is_complete()
 
   next = @remaining.find_min_by(pending => pending.effort()) else panic("a term remains")
-  Pending { term, attempts } = @remaining[next]
-  if try_to_split(term, attempts) is some(parts) {
+  Pending { term, attempt } = @remaining[next]
+  if try_to_split(term, attempt) is some(parts) {
     @replace(next, parts)
-  } else if attempts == 0 and primes.is_prime(term.base) {
+  } else if attempt == :opening and primes.is_prime(term.base) {
     @extract(term.base)
   } else {
-    @remaining[next].attempts += 1
+    @remaining[next].attempt = attempt.next()
   }
 }
 
@@ -154,9 +178,11 @@ fn Factoring.extract(edit self, prime: Nat) {
     exponent =
       Int.of(i128(copies) * term.exponent + exponent) else fail product.Invalid.huge_exponent
     proof product.power_of_one(term.exponent)
-    attempts = if copies == 0 { pending.attempts } else { 0 }  // A quotient may be prime.
+
+    // A quotient may be prime.
+    attempt: Attempt = if copies == 0 { pending.attempt } else { :opening }
     if not is_one(base) {
-      quotients.push(Pending { term: Power { ..term, base }, attempts })
+      quotients.push(Pending { term: Power { ..term, base }, attempt })
       proof product_with_last(quotients)
     }
   }
@@ -197,18 +223,17 @@ spec fn is_split_of(term: Power, parts: [Power]) -> Bool {
   }
 }
 
-// Tries to write a term that has no small primes as a product of smaller numbers. After the first
-// attempt, it's known to be composite.
-fn try_to_split(term: Power, attempts: Int) -> List<Power>? {
+// Tries to write a term that has no small primes as a product of smaller numbers.
+fn try_to_split(term: Power, attempt: Attempt) -> List<Power>? {
   claim if result is some(parts) { is_split_of(term, parts) }
 
   n = term.base
-  match attempts {
+  match attempt {
     // These cost no more than the prime test that they may save, which is slow on a long number.
-    0 => split_perfect_power(term)
+    :opening => split_perfect_power(term)
       else split_at(term, try rho.find_divisor(n, longest_lap: n.bit_length() / 4))
-    1 => split_at(term, try rho.find_divisor(n, longest_rho_lap))
-    else => split_at(term, try ecm.find_divisor(n, round: attempts - 2))
+    :long_rho => split_at(term, try rho.find_divisor(n, longest_rho_lap))
+    :curves(round) => split_at(term, try ecm.find_divisor(n, round))
   }
 }
 
