@@ -92,10 +92,7 @@ pub fn Circle.of(n: Fraction, center: Center) -> Circle {
   proof product.product_of_joined(reduced.numerator, [Power { base: denominator, exponent: 1 }])
   prove product_of(both_sides) == reduced.top() * reduced.bottom()
   match Factorization.of(both_sides) {
-    :zero => {
-      point = Circle.of_radius_zero(center)
-      point
-    }
+    :zero => Circle.of_radius_zero(center)
     :stopped(obstacle, _) => {
       proof obstacle_rules_out(obstacle.base.value(), reduced, n, center.offset)
       Circle.with_obstacle(reduced, center, obstacle.base, with_sign(obstacle, copy denominator))

@@ -30,8 +30,7 @@ pub fn Class.of(z: Gaussian, scale: Scale) -> Class {
 
   if scale == 1 { return Class { x: 0, y: 0 } }  // This saves a whole center two long divisions.
   (x, y) = (remainder(z.x, scale), remainder(z.y, scale))
-  class = Class.reduced(x, y, scale)
-  class
+  Class.reduced(x, y, scale)
 }
 
 fn remainder(n: Integer, scale: Scale) -> Int {

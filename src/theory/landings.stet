@@ -42,19 +42,6 @@ proof fn congruent_points_land_alike(a: Point, b: Point, offset: Offset) {
   claim lands(a, offset) == lands(b, offset)
 }
 
-pub proof fn congruent_multipliers_hit_alike(n: Int, m: Point, a: Point, b: Point, offset: Offset) {
-  require are_congruent(a, b, offset.scale)
-  claim hits(n, m.times(a), offset) == hits(n, m.times(b), offset)
-
-  prove every spoke in points_on(n) {
-    lands_after(m.times(a), spoke, offset) == lands_after(m.times(b), spoke, offset)
-  } by {
-    congruence.congruent_multiples(spoke, a, b, offset.scale)
-    congruent_spokes_land_alike(m, a.times(spoke), b.times(spoke), offset)
-    multipliers_join(m, a, spoke, offset)
-  }
-}
-
 pub proof fn landings_are_hits(n: Int, offset: Offset) {
   claim landings_on(n, offset) == hits(n, real(1), offset)
 }
