@@ -4,8 +4,8 @@ part proofs/circle
 
 import big { Nat }
 import ./center { Center, Offset, Scale }
-import ./factorization { Factorization, are_prime, seem_prime }
 import ./factoring { divide_out }
+import ./factorization { Factorization, are_prime, seem_prime }
 import ./fraction { Fraction }
 import ./naturals { exact_quotient, is_one, modulo, nat }
 import ./primes { seems_prime }
@@ -95,28 +95,31 @@ pub fn Circle.of(n: Fraction, center: Center) -> Circle {
     :zero => Circle.of_radius_zero(center)
     :stopped(obstacle, _) => {
       proof obstacle_rules_out(obstacle.base.value(), reduced, n, center.offset)
-      Circle.with_obstacle(reduced, center, obstacle.base, with_sign(obstacle, copy denominator))
+      exponent = exponent_in_fraction(obstacle, denominator)
+      Circle.with_obstacle(reduced, center, obstacle.base, exponent)
     }
     :complete(factors) => {
-      factored = Fraction { numerator: without(factors, denominator), denominator }
+      factored = Fraction { numerator: numerator_primes(factors, denominator), denominator }
       prove factored.top() == reduced.top() > 0
       Circle.of_primes(factored, center)
     }
   }
 }
 
-// The denominator's copies of the prime were added to its exponent, and should have been taken off.
-fn with_sign(obstacle: Power, take denominator: Nat) -> Int {
-  claim result
-    == obstacle.exponent - 2 * exponent_in((old denominator).value(), obstacle.base.value())
+// `factor` has a prime's copies on both sides. Its exponent in the fraction is those above the line
+// less those below.
+fn exponent_in_fraction(factor: Power, denominator: Nat) -> Int {
+  claim result == factor.exponent - 2 * exponent_in(denominator.value(), factor.base.value())
 
-  copies = divide_out(edit denominator, obstacle.base)
-  proof divisors.exponent_is_unique(obstacle.base.value(), copies, denominator.value())
-  obstacle.exponent - 2 * copies
+  var rest = copy denominator
+  below = divide_out(edit rest, factor.base)
+  proof divisors.exponent_is_unique(factor.base.value(), below, rest.value())
+  above = factor.exponent - below
+  above - below
 }
 
 // Takes the denominator's primes out of those of both sides.
-fn without(factors: [Power], denominator: Nat) -> List<Power> {
+fn numerator_primes(factors: [Power], denominator: Nat) -> List<Power> {
   claim product_of(result) * denominator.value() == product_of(factors)
   claim none_divides(result, denominator.value()) and every factor in result { factors.has(factor) }
   claim if is_rising(factors) { is_rising(result) }
@@ -166,10 +169,12 @@ pub spec fn allow_points(factors: [Power]) -> Bool {
     and every factor in factors { factor.base.value() % 4 != 3 or factor.exponent % 2 == 0 }
 }
 
+// `point_count` is right for spokes with these factors.
 pub spec fn can_count(factors: [Power], offset: Offset) -> Bool {
   if offset.is_whole() { allow_points(factors) } else { tally.can_tally(factors, offset) }
 }
 
+// For a squared radius whose numerator is already factored, and has no obstacle.
 pub fn Circle.of_primes(n: Fraction, center: Center) -> Circle {
   proved require n.top() > 0,
     if are_prime(n.numerator) {
