@@ -74,7 +74,6 @@ pub fn Lines.of_run(
 
   var text = List<u8>(), point_count = 0, writer = PointWriter(center, points.width)
   for at in start..end {
-    invariant writer.center == center
     invariant if are_in_place(points.values(), Int(quadrant), center.offset) {
       run = run_of(points, start, at, quadrant)
       text == end_lines(run, center, layout)

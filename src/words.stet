@@ -241,8 +241,6 @@ inline fn take_group(edit number: [u64]) -> Int {
 
   var remainder = u64(0)
   for i in reverse 0..number.size {
-    invariant remainder < group_base and number[..i] == (old number)[..i]
-
     // The words from i up have been divided.
     invariant limbs_value(number[i..]) * group_base + remainder == limbs_value((old number)[i..])
 

@@ -115,7 +115,6 @@ proof fn a_prime_is_unused(n: Int, wanted: Int, primes: [Int], unused: Int) {
 
     trades.others_stay(n, unused, 0, unused)
     trades.used_primes_double(trades.without(n, unused), primes, most_primes_needed)
-    big.power_of_two_is_shift(most_primes_needed)
   }
 }
 

@@ -14,7 +14,6 @@ proof fn every_way_lands(factors: [Power], offset: Offset) {
     spokes.landings_on(product_of(factors), offset) == 4 * factorization.choices_in(factors)
   }
 
-  spokes.every_spoke_lands_from_the_grid(product_of(factors), offset)
   if allow_points(factors) { factorization.prediction_is_right(factors) }
 }
 

@@ -46,10 +46,10 @@ proof fn images_land(spoke: Point, offset: Offset) {
     and lands(Point { x: -y, y: x }, offset) == (rising and falling)
     and lands(Point { x: y, y: -x }, offset) == (rising and falling)
 
-  // In an image, each of the two coordinates can go along either axis.
+  // In an image, each of the two coordinates can go along either axis. The prover finds the fourth
+  // of those cases by itself.
   other_start_lands(x, offset.x, offset.x, offset.scale)
   other_start_lands(x, offset.x, offset.y, offset.scale)
-  other_start_lands(y, offset.y, offset.x, offset.scale)
   other_start_lands(y, offset.y, offset.y, offset.scale)
 }
 

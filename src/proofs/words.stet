@@ -13,8 +13,6 @@ proof fn store_with_carry(total: [u64], at: Int, word: u64, carry: Int) {
   require 0 <= at < total.size
   claim limbs_value(total.with_item_at(at, word)) + carry * weight(at + 1)
     == limbs_value(total) + (word + carry * (1 << 64) - total[at]) * weight(at)
-
-  big.limb_place_value(at)
 }
 
 proof fn store_in_row(

@@ -195,8 +195,6 @@ internal proof fn a_piece_divides(z: Point, point: Point, prime: Int) {
   divisors.prime_divides_a_factor(prime, left.x, right.x)
   y_follows_x(prime, left, point.norm())
   y_follows_x(prime, right, point.norm())
-  prove is_multiple(point, z) == is_scaled(left, prime)
-    and is_multiple(point, z.conjugate()) == is_scaled(right, prime)
 
   if is_scaled(point, prime) {
     product_is_scaled(z, point, prime)

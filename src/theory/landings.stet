@@ -118,11 +118,6 @@ proof fn scaled_spoke_misses(spoke: Point, prime: Int, offset: Offset) {
   claim not lands(spoke, offset)
 
   if lands(spoke, offset) {
-    divisors.divides_in_turn(prime, offset.scale, spoke.x + offset.x)
-    divisors.divides_in_turn(prime, offset.scale, spoke.y + offset.y)
-    divides_sum(prime, spoke.x, offset.x)
-    divides_sum(prime, spoke.y, offset.y)
-
     // The prime would then divide all three of the offset's numbers.
     prove offset.x.gcd(offset.y).gcd(offset.scale) % prime == 0
   }
