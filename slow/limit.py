@@ -6,13 +6,13 @@ large as one that used to take 1 GB. Run it with the built program's path in PRO
 the names of some shapes. They take about an hour in all.
 """
 import math
-import os
 import pathlib
 import subprocess
 import sys
 
 sys.path.append(str(pathlib.Path(__file__).parent.parent / "test"))
-from measuring import MB, expect_start, split_primes
+from arithmetic import split_primes
+from program import MB, expect_start, start
 
 primes = split_primes(2000)
 
@@ -68,12 +68,12 @@ shapes = {
 
 
 def is_refused(arguments):
-    command = [os.environ["PROGRAM"], "points", *arguments]
-    quiet = subprocess.DEVNULL
-    try:
-        return subprocess.run(command, stdout=quiet, stderr=quiet, timeout=2).returncode == 2
-    except subprocess.TimeoutExpired:
-        return False
+    with start(["points", *arguments], streams=subprocess.DEVNULL) as program:
+        try:
+            return program.wait(timeout=2) == 2
+        except subprocess.TimeoutExpired:
+            program.kill()
+            return False
 
 
 for name in sys.argv[1:] or shapes:

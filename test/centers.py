@@ -2,17 +2,12 @@
 """Checks large circles around other centers from the built program, with Python's own numbers."""
 import collections
 import math
-import os
 import random
-import subprocess
-import sys
 
-sys.set_int_max_str_digits(0)
+from arithmetic import has_smaller_angle, split_primes
+from program import output_lines
+
 draw = random.Random(1)
-
-
-def run(*arguments):
-    return subprocess.check_output([os.environ["PROGRAM"], *arguments], text=True, timeout=30)
 
 
 def times(a, b):
@@ -40,38 +35,34 @@ def classes(exponents, scale):
     return counts
 
 
-def half(x, y):
-    return 0 if y > 0 or (y == 0 and x > 0) else 1
-
-
 def check(exponents, scale, reach=10, is_listed=True):
     """Draws a center within `reach` of the origin, around which the circle has points."""
     spoke, predicted = draw.choice(sorted(classes(exponents, scale).items()))
     a, b = (scale * draw.randint(-reach, reach) - part for part in spoke)
     n = "*".join(f"{p}^{e}" for p, e in exponents.items()) + f"/{scale * scale}"
     arguments = [n, "--center", f"{a}/{scale},{b}/{scale}"]
-    assert run("count", *arguments).startswith(f"points: {predicted}\n"), arguments
+    assert output_lines("count", *arguments)[0] == f"points: {predicted}", arguments
     if not is_listed:
         return
 
-    points = [map(int, line.split()) for line in run("points", *arguments).splitlines()]
+    points = [map(int, line.split()) for line in output_lines("points", *arguments)]
     spokes = [(x * scale - a, y * scale - b) for x, y in points]
     norm = math.prod(prime**exponent for prime, exponent in exponents.items())
     assert len(spokes) == predicted, arguments
     assert all(x * x + y * y == norm for x, y in spokes), arguments
     for p, q in zip(spokes, spokes[1:]):
-        assert (half(*p), p[1] * q[0]) < (half(*q), p[0] * q[1]), arguments
+        assert has_smaller_angle(p, q), arguments
 
 
-split_primes = [p for p in range(5, 400, 4) if all(p % d for d in range(2, p))]
+primes = split_primes(400)
 
 # Many batches.
-check({prime: 1 for prime in split_primes[:17]}, 2)
+check({prime: 1 for prime in primes[:17]}, 2)
 # A billion spokes, of which one in a thousand lands. Visiting them all would take minutes.
-check({prime: 1 for prime in split_primes[:28]}, 991)
+check({prime: 1 for prime in primes[:28]}, 991)
 # Scales that share primes with the circle, and centers of 6,000 digits.
 for scale in (65, 625, 845, 924, 1000):
     check({5: 9, 13: 8, 17: 7}, scale, reach=10**6000)
 # Far too many points to list.
 for scale in (7, 924, 997, 1000):
-    check({prime: draw.randint(1, 60) for prime in split_primes[:20]}, scale, is_listed=False)
+    check({prime: draw.randint(1, 60) for prime in primes[:20]}, scale, is_listed=False)

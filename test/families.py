@@ -1,31 +1,23 @@
 #!/usr/bin/env python3
 """Checks long lists of families from the built program, by grouping its full lists in Python."""
-import os
-import subprocess
-import sys
-
-sys.set_int_max_str_digits(0)
-
-
-def lines(*arguments):
-    command = [os.environ["PROGRAM"], "points", *arguments]
-    return subprocess.check_output(command, text=True, timeout=30).splitlines()
+from arithmetic import split_primes
+from program import output_lines
 
 
 def check(norm, a=0, b=0, scale=1):
     """The center is (a, b) / scale, and the squared radius is norm / scale²."""
     arguments = [f"{norm}/{scale * scale}", "--center", f"{a}/{scale},{b}/{scale}"]
     families = {}
-    for line in lines(*arguments):
+    for line in output_lines("points", *arguments):
         x, y = map(int, line.split())
         lengths = frozenset([abs(x * scale - a), abs(y * scale - b)])
         families.setdefault(lengths, []).append(line)
     expected = [f"{family[0]} {len(family)}" for family in families.values()]
-    assert lines(*arguments, "--families") == expected, arguments
+    assert output_lines("points", *arguments, "--families") == expected, arguments
 
 
 # These primes are 1 mod 24, so that the circles below meet the grid around thirds and quarters.
-crowded = "*".join([str(p) for p in range(25, 1100, 24) if all(p % d for d in range(2, p))][:16])
+crowded = "*".join([str(p) for p in split_primes(1100) if p % 24 == 1][:16])
 
 # The last family ends a batch, or is in the middle of one.
 check(crowded)

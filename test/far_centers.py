@@ -2,7 +2,8 @@
 """Checks that a far center's long lines don't cost the built program much memory."""
 import random
 
-from measuring import MB, expect_start, split_primes
+from arithmetic import split_primes
+from program import MB, expect_start
 
 primes = [str(prime) for prime in split_primes(140)]
 

@@ -1,6 +1,6 @@
 #!/usr/bin/env python3
 """Checks that memory stays small where a center allows both pieces of only some of the primes."""
-from measuring import MB, expect_start
+from program import MB, expect_start
 
 primes = """
     5 10301 19801 20201 21013 21017 41213 41333 41617 41893 102217 103837 162413 163337 164837

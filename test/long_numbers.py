@@ -1,12 +1,10 @@
 #!/usr/bin/env python3
 """Checks that a number of thousands of digits is factored in seconds, if its primes are easy."""
 import math
-import os
 import random
-import subprocess
-import sys
 
-sys.set_int_max_str_digits(0)
+from program import output_lines
+
 draw = random.Random(1)
 
 # Each number here takes a second or two, which leaves room for a slow machine.
@@ -23,13 +21,9 @@ def draw_prime(low, high):
 
 def check(exponents):
     n = math.prod(prime**exponent for prime, exponent in exponents.items())
-    command = [os.environ["PROGRAM"], "count", str(n)]
-    try:
-        output = subprocess.check_output(command, text=True, timeout=TIME_LIMIT)
-    except subprocess.TimeoutExpired:
-        sys.exit(f"{len(exponents)} primes in {len(str(n))} digits took over {TIME_LIMIT} s")
+    lines = output_lines("count", str(n), seconds=TIME_LIMIT)
     factors = [f"{p}^{e}" if e > 1 else str(p) for p, e in sorted(exponents.items())]
-    assert output.splitlines()[2] == "factors: " + " * ".join(factors), factors
+    assert lines[2] == "factors: " + " * ".join(factors), factors
 
 
 # From many different primes to many copies of one, all just beyond trial division.

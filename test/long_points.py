@@ -2,7 +2,7 @@
 """Checks that each digit of a long point takes about as long, whatever its primes are."""
 import random
 
-from measuring import MB, expect_start, name
+from program import MB, expect_start, name
 
 
 def seconds_per_digit(n):

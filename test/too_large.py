@@ -2,7 +2,8 @@
 """Checks that the built program refuses a list that would take over 4 GB, at once and in full."""
 import math
 
-from measuring import MB, measure, name, split_primes
+from arithmetic import split_primes
+from program import MB, measure, name
 
 
 def expect_refused(*arguments):

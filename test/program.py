@@ -1,4 +1,4 @@
-"""Runs the built program on Linux, and measures its time and memory."""
+"""Runs the built program for the scripts. Measuring its time and memory needs Linux."""
 import collections
 import os
 import pathlib
@@ -15,6 +15,22 @@ MB = 10**6
 Run = collections.namedtuple("Run", "code first_line size error cpu_seconds peak")
 
 
+def start(arguments, streams=subprocess.PIPE):
+    return subprocess.Popen([os.environ["PROGRAM"], *arguments], stdout=streams, stderr=streams)
+
+
+def output_lines(*arguments, seconds=30):
+    """Fails unless the command exits with 0 in this time."""
+    with start(arguments) as program:
+        try:
+            output, error = program.communicate(timeout=seconds)
+        except subprocess.TimeoutExpired:
+            program.kill()
+            sys.exit(f"{name(arguments)}: took over {seconds} s")
+    assert program.returncode == 0, f"{name(arguments)}: {program.returncode} {error.decode()}"
+    return output.decode().splitlines()
+
+
 def watch(pid, memory, deadline, is_over):
     """Kills the command once it passes a limit, so that a bug can't use up the machine."""
     while not is_over.wait(0.05):
@@ -28,16 +44,15 @@ def measure(arguments, memory, seconds=30, read_for=None):
 
     With `read_for`, the output is closed that many seconds after its first line.
     """
-    command = [os.environ["PROGRAM"], *arguments]
-    program = subprocess.Popen(command, stdout=subprocess.PIPE, stderr=subprocess.PIPE)
+    program = start(arguments)
     is_over = threading.Event()
     limits = (program.pid, memory, time.monotonic() + seconds, is_over)
     watcher = threading.Thread(target=watch, args=limits, daemon=True)
     watcher.start()
 
     first_line = program.stdout.readline()
-    size, start = len(first_line), time.monotonic()
-    while read_for is None or time.monotonic() < start + read_for:
+    size, began = len(first_line), time.monotonic()
+    while read_for is None or time.monotonic() < began + read_for:
         chunk = program.stdout.read1(1 << 20)
         if not chunk:
             break
@@ -67,7 +82,3 @@ def expect_start(arguments, memory, seconds=30, read_for=0):
     run = measure(["points", *arguments], memory, seconds, read_for)
     assert run.first_line and run.code in (0, 141), f"{name(arguments)}: {run.code} {run.error}"
     return run
-
-
-def split_primes(limit):
-    return [p for p in range(5, limit, 4) if all(p % d for d in range(3, int(p**0.5) + 1, 2))]
