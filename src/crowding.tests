@@ -1,4 +1,6 @@
 import ./center { Center }
+import ./gaussian { Gaussian }
+import ./helpers { center_behind }
 import ./naturals { nat }
 import ./primes
 import ./tally
@@ -28,7 +30,7 @@ test "the bound is never above the count, and is only 0 if that is" (
   }
 
   for nudge in 0..2 {
-    expect_bound(factors, Center.parse("-{spoke.x + nudge}/{scale},-{spoke.y}/{scale}").offset)
+    expect_bound(factors, center_behind(Gaussian(spoke.x + nudge, spoke.y), scale).offset)
   }
 }
 

@@ -1,10 +1,23 @@
 import big { Nat }
 import math { tau }
+import ./center { Center, Scale }
+import ./gaussian { Gaussian }
 import ./naturals { nat, subtract }
 
 pub fn number(digits: Str) -> Nat { Nat.parse_decimal(digits) else panic("expected digits") }
 
 pub fn mersenne(bits: Size) -> Nat { subtract(nat(1).shl(bits), nat(1)) }
+
+// The center from which this spoke, in steps of 1 / scale, ends on the origin.
+pub fn center_behind(spoke: Gaussian, scale: Scale) -> Center {
+  Center.parse("{spoke.x.neg()}/{scale},{spoke.y.neg()}/{scale}")
+}
+
+// Small exponents, by their ranges.
+pub type ZeroToTwo = Int where 0 <= it <= 2
+pub type ZeroToThree = Int where 0 <= it <= 3
+pub type ZeroToSeven = Int where 0 <= it <= 7
+pub type OneToFour = Int where 1 <= it <= 4
 
 pub fn is_prime_by_division(n: Int) -> Bool {
   if n < 2 { return false }

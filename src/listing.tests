@@ -1,11 +1,11 @@
 import big { Integer }
 import system { FakeStdout }
+import ./center { Center }
 import ./fraction
 import ./gaussian { Gaussian }
+import ./helpers { SmallCircle, Through, center_behind, points_by_search, small_circles }
 import ./naturals { nat }
 import ./primes
-import ./helpers { SmallCircle, Through, points_by_search, small_circles }
-import ./center { Center }
 
 with Stdout = FakeStdout.new()
 
@@ -114,6 +114,6 @@ test "a circle with one point among 2^130 spokes is listed" {
     x += 2 * 983
   }
 
-  center = "{spoke.x.neg()}/983,{spoke.y.neg()}/983"
+  center = center_behind(spoke, 983).text()
   expect listed("{factors.join("*")}/{983 * 983}", center) == "0 0\n"
 }

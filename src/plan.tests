@@ -1,9 +1,8 @@
-import ./center { Center }
+import ./gaussian { Gaussian }
+import ./helpers { OneToFour, center_behind }
 import ./tables { Tables }
 
-type Few = Int where 1 <= it <= 4
-
-test "a plan counts the entries that its tables get" (scale: Scale, exponents: [Few; 4]) {
+test "a plan counts the entries that its tables get" (scale: Scale, exponents: [OneToFour; 4]) {
   [a, b, c, d] = exponents
   factors = product.parse("2 * 7^2 * 5^{a} * 13^{b} * 17^{c} * 29^{d} * 37")
   var spoke = Class.one(scale)
@@ -11,7 +10,7 @@ test "a plan counts the entries that its tables get" (scale: Scale, exponents: [
 
   // A plan is only made for a circle that has points, and such a spoke lands from no center.
   if spoke.x.gcd(spoke.y).gcd(scale) != 1 { return }
-  plan = Plan.of(factors, Center.parse("-{spoke.x}/{scale},-{spoke.y}/{scale}").offset)
+  plan = Plan.of(factors, center_behind(Gaussian(spoke.x, spoke.y), scale).offset)
   tables = Tables(plan)
   expect F64(tables.rows.size) == plan.rows.extent(plan.rows.factors.size).count
   expect F64(tables.columns.size) == plan.columns.extent(plan.columns.factors.size).count

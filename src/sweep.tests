@@ -1,6 +1,7 @@
-import ./center { Center, origin }
-import ./plan { Plan }
+import ./center { origin }
+import ./helpers { ZeroToThree, center_behind }
 import ./naturals { nat }
+import ./plan { Plan }
 import ./product { Power }
 import ./two_squares
 
@@ -46,9 +47,8 @@ fn expect_plain_points(primes: Str) {
   for _ in 0..2 { expect sweep.drain(origin.offset) == expected }
 }
 
-type Few = Int where 0 <= it <= 3
-
-test "the sweep matches the plain version" (twos: u8, a: Few, b: Few, c: Few, d: Few) {
+test "the sweep matches the plain version" (twos: u8, exponents: [ZeroToThree; 4]) {
+  [a, b, c, d] = exponents
   expect_plain_points("2^{twos} * 5^{a} * 13^{b} * 1000000009^{c} * 18446744073709551557^{d}")
 }
 
@@ -73,14 +73,14 @@ fn ends_on_grid(spoke: Gaussian, offset: Offset) -> Bool {
 
 test "from an offset, it yields the plain version's spokes that end on the grid" (
   scale: Scale,
-  exponents: [Few; 5],
+  exponents: [ZeroToThree; 5],
   chosen: u16,
 ) {
   [a, b, c, d, e] = exponents
   factors = product.parse("2^{a} * 5^{b} * 13^{c} * 17^{d} * 29 * 18446744073709551557^{e}")
   all = plain_points(factors)
   spoke = all[chosen % all.size]
-  offset = Center.parse("-{spoke.x}/{scale},-{spoke.y}/{scale}").offset
+  offset = center_behind(spoke, scale).offset
   var sweep = Sweep(Tables(Plan.of(factors, offset)), product.multiply_out(factors), offset.scale)
   expect sweep.drain(offset) == all.filter(other => ends_on_grid(other, offset))
 }

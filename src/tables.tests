@@ -1,4 +1,5 @@
 import ./center { Offset }
+import ./helpers { center_behind }
 import ./naturals { nat }
 import ./primes
 import ./tally
@@ -36,7 +37,7 @@ test "the tables have about the square root of the count, whichever primes the c
     x += 202
   }
 
-  offset = center.Center.parse("{spoke.x.neg()}/101,{spoke.y.neg()}/101").offset
+  offset = center_behind(spoke, 101).offset
   count = tally.count_landings(factors, offset).to_integer().to_int() else panic("it's small")
   tables = Tables(Plan.of(factors, offset))
   expect max(tables.rows.size, tables.columns.size) <= 2 * count.isqrt()

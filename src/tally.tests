@@ -1,5 +1,5 @@
 import ./center { Center, Scale }
-import ./helpers { points_by_search }
+import ./helpers { ZeroToSeven, ZeroToTwo, points_by_search }
 
 fn count_from(factors: Str, center: Str) -> Nat {
   count_landings(product.parse(factors), Center.parse(center).offset)
@@ -15,10 +15,11 @@ fn tally_of(factors: [Power], scale: Scale) -> Tally {
   tally
 }
 
-type Few = Int where 0 <= it <= 2
-type Several = Int where 0 <= it <= 7
-
-test "the tally matches a search, in each class" (scale: Scale, fives: Several, others: [Few; 3]) {
+test "the tally matches a search, in each class" (
+  scale: Scale,
+  fives: ZeroToSeven,
+  others: [ZeroToTwo; 3],
+) {
   factors = product.parse("2^{others[0]} * 3^{others[1]} * 5^{fives} * 13^{others[2]}")
   var expected = Tally {}
   for (x, y) in points_by_search(Int(product.multiply_out(factors).limbs[0])) {
