@@ -88,7 +88,7 @@ fn list_points(n: Fraction, center: Center, layout: Layout) {
       radius == n
         and around == center
         and circle.point_count().is_zero()
-        and circle.why_empty() == reason
+        and reason == (if circle.spokes is :ruled_out(found) { found } else { :misses_grid })
         and if circle.has_true_primes() { count_around(n, center.offset) == 0 }
     }
   }
