@@ -25,7 +25,4 @@ These hold around any center.
   least whole one.
 - A numerator of over 1,000 digits is shown as a product, which the commands accept as input. A
   denominator is always shown in digits.
-- Each exponent, each prime's exponent in N, and the count given to `smallest` have to be below 2^63.
-- A circle with no points is never refused as too large, however large it is.
-- `points` refuses any circle with over 2^48 points, however few families they make.
 - If the reader closes the pipe, as `head` does, the command ends quietly with 141.

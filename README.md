@@ -1,29 +1,56 @@
 # Whole points on a circle
 
-`circle` finds every pair of whole numbers with (x − X)² + (y − Y)² = N. It factors N, splits each
-suitable prime into two squares, and multiplies the pieces back together as complex integers.
+`circle` is for puzzle setters and grid designers, who want circles that pass through many points
+with whole coordinates. It finds the smallest circle that has enough of those points, and it counts
+or lists them on any circle that you give it.
 
-Build it with `stet release -o out/circle`.
+A circle is given by its squared radius, which is called N here. So N = 25 is the circle of radius
+5, and its points are the whole x and y with x² + y² = 25. The command finds them by factoring N,
+writing each suitable prime as two squares, and multiplying those pieces together as complex
+integers.
 
-## Using it
+## Finding a circle and listing it
 
-`points` lists a circle, counterclockwise around its center from the direction of increasing x.
+Build the command with `stet release -o out/circle`. Say that a puzzle needs a circle with at least
+10 points. First ask for the smallest one.
 
-    $ out/circle points 5
-    2 1
-    1 2
-    -1 2
-    -2 1
-    -2 -1
-    -1 -2
-    1 -2
-    2 -1
-    $ out/circle points 315
-    circle: no points: the prime 7 is 3 mod 4, and its exponent (1) is odd
+    $ out/circle smallest 10 --at-least
+    points: 12
+    squared radius: 25
+    factors: 5^2
+      5 = 2^2 + 1^2
 
-`count` predicts the length of that list from the primes. In either command, N is a number of any
-length or a product. Several arguments are multiplied, so `325`, `'5^2*13'` and `25 13` are the
-same.
+Then give its squared radius to `points`. Each line has a point's x and y, and they go
+counterclockwise around the center, from the direction of increasing x.
+
+    $ out/circle points 25
+    5 0
+    4 3
+    3 4
+    0 5
+    -3 4
+    -4 3
+    -5 0
+    -4 -3
+    -3 -4
+    0 -5
+    3 -4
+    4 -3
+
+## More that it can do
+
+Without `--at-least`, `smallest` finds the smallest circle with exactly that many points. That may
+be far larger than one with a few more: 32 points only need N = 1105.
+
+    $ out/circle smallest 28
+    points: 28
+    squared radius: 15625
+    factors: 5^6
+      5 = 2^2 + 1^2
+
+`count` predicts the number of points from N's primes, without listing them. For `count` and
+`points`, N is a number of any length or a product. Several arguments are multiplied, so `325`,
+`'5^2*13'` and `25 13` are the same.
 
     $ out/circle count '5^2*13'
     points: 24
@@ -32,21 +59,10 @@ same.
       5 = 2^2 + 1^2
       13 = 3^2 + 2^2
 
-`smallest` finds the smallest circle with exactly so many points, or with `--at-least`, that many or
-more.
+If a circle has no points, both commands say why.
 
-    $ out/circle smallest 28
-    points: 28
-    squared radius: 15625
-    factors: 5^6
-      5 = 2^2 + 1^2
-    $ out/circle smallest 28 --at-least
-    points: 32
-    squared radius: 1105
-    factors: 5 * 13 * 17
-      5 = 2^2 + 1^2
-      13 = 3^2 + 2^2
-      17 = 4^2 + 1^2
+    $ out/circle points 315
+    circle: no points: the prime 7 is 3 mod 4, and its exponent (1) is odd
 
 ### Other centers, and fractions
 
@@ -107,98 +123,102 @@ The exit code is 1 if there are no points to list or no such circle, 2 if the in
 3 if the output couldn't be written. It's 101 if a check fails, and 102 if memory runs out, unless
 the system kills the command first.
 
-## Time and memory
+## Limits, time and memory
 
-These were measured on four cores.
+Each exponent, each prime's exponent in N, and the count given to `smallest` have to be below 2⁶³.
 
-- No list takes over 4 GB. `points` estimates a list's memory from N's primes, and if that's more,
-  it refuses with exit code 2 before any line, within seconds of factoring N. That goes for any
-  center, and for `--families`. The estimate errs on the high side, so a list that would take 1.3 GB
-  or more may be refused too. `count` and `smallest` have no such limit.
-- Points are printed as they're found, from two tables whose products they are. So memory goes as
-  the tables' length times the length of a point. With many primes, each table has about the square
-  root of the count: the 268 million points of a product of 26 primes (15 GB) took 39 s and 21 MB.
-- A prime's power isn't shared between the tables, so a few high powers need far more, all of it
-  before the first line. `5^30000` prints 2.5 GB and needs 660 MB, twice that exponent is refused,
-  and `5^1200*13^1200*17^1200` needs 3 GB. A power of 10 is a power of 5 too.
-- Around a fractional center, the tables only keep what leads to a whole point. They're usually near
-  the square root of the count there too, but for some circles they're nearly as long as the list.
-  A high power needs its memory even if the center leaves few of its points.
-- A very long N needs about 20 times its own size, however few points it has. `2^15000001` took 7 s
-  and 50 MB, and powers of 2 are refused from about `2^680000000`.
-- A far center takes little memory: 131,072 points around one of 100,000 digits needed about 20 MB.
-- Around another center, each listed point takes about half as long again.
-- `--families` stops after the last family, which for those 26 primes took 6 s. It needs as much
-  memory as the full list.
-- `count` lists nothing. Around a center with a denominator near 1,000, 20 primes with
-  exponents near 10¹⁸ took 0.3 s, and 100 took 3 or 4 s.
-- Factoring takes a time that depends on N's second largest prime, and on luck: a few seconds for 20
-  digits, ten or twenty for 25, and steeply more beyond. That's for an N of about 60 digits, and
-  longer is slower. Multiplied out, 800 five-digit primes took 1 s, and 100 ten-digit ones 14 s.
-  A power of one prime is quick: the 18,001 digits of 1000000009^2000 took 0.1 s.
-- Factoring never gives up, so give N as a product if you can. The terms share the time, so a
-  hard one doesn't hide a prime in another that rules points out. N's denominator is factored too,
-  once anything that it shares with the numerator has been canceled.
-- `smallest` took under 0.2 s, even on counts near 2⁶³.
+`points` refuses a circle that has over 2⁴⁸ points, or whose list would take over 4 GB of memory. It
+does so before any line, within seconds of factoring N, around any center and with or without
+`--families`. Its estimate of the memory errs on the high side, so a list that would take 1.3 GB or
+more may be refused too. A circle with no points is never refused as too large, and `count` and
+`smallest` have neither of these limits.
+
+Points are printed as they're found, so a circle with many different primes takes little memory. On
+four cores, the 268 million points of a product of 26 primes took 39 s and 21 MB. These circles need
+far more:
+- A high power of a prime 4k + 1 is costly, even if the center leaves few of its points. `5^30000`
+  needs 660 MB, and twice that exponent is refused. `5^1200*13^1200*17^1200` needs 3 GB. A power of
+  10 is a power of 5 too.
+- A very long N needs about 20 times its own size, however few points it has. Powers of 2 are
+  refused from about `2^680000000`.
+- Around a fractional center, a few circles need memory in proportion to their number of points.
+
+Factoring never gives up, so give N as a product if you can. For an N of about 60 digits, it takes a
+few seconds if the second largest prime has 20 digits, ten or twenty if it has 25, and steeply more
+beyond that. A longer N is slower, and a denominator is factored too. Once N is factored, `count`
+usually answers at once, though a hundred huge powers around a fine center take a few seconds.
+`smallest` takes less than a second.
 
 ## What's proved, checked and tested
 
-The claims measure an answer against the whole points that its circle really has, which points.stet,
-spokes.stet and families.stet in src/theory define without any primes. The rest of that folder proves
-the number theory that they need, including Fermat's and Jacobi's theorems on two squares. src/proofs
-has the lemmas about the code, and src/main.stet has each command's claims.
+The proofs measure an answer against the whole points that its circle really has. src/theory defines
+those without any primes, in points.stet, spokes.stet, families.stet and listings.stet. The rest of
+that folder proves the number theory that they need, including Fermat's and Jacobi's theorems on two
+squares. Each command's claims are in src/main.stet.
 
-**Proved,** around any center
+### What the proofs suppose
+
+Some of the proofs suppose that the factors that were found in N are really prime. Each of them came
+from a proved sieve or passed the Baillie-PSW test, which is known to be exact below 2⁶⁴. A larger
+one is only a probable prime. No number is known to fool the test, but one that did could make the
+count and the list both wrong.
+
+The proofs are all about the answers that are given. No command is proved to finish, or never to
+panic or refuse.
+
+### What's proved
+
+These hold around any center.
 - The factors that are found, over the denominator, multiply back to the N that was read.
-- The count that `count` prints is the circle's true number of points.†
-- A circle that's said to have no points really has none.†
+- If those factors are really prime, the count that `count` prints is the circle's true number of
+  points.
+- A circle that's said to have no points really has none, if the prime that's named is really prime.
+  Where none is named, this supposes that all of the factors are.
 - A prime that's named as the reason is 3 mod 4, and the exponent given with it is odd. If N is
-  whole, that power of the prime divides N. Whole or not, it's the prime's true exponent in N.†
+  whole, that power of it divides N. If it's really prime, that's its true exponent in N, whether or
+  not N is whole.
 - The circle from `smallest` has the points that were asked for, and the count that's printed is its
-  true one. If at least one was asked for, no smaller circle around that center would do, whole or
-  fractional.‡ If it says that no circle has that many, none has.
+  true one. If `smallest` says that no circle has that many, none has.
+- If at least one point was asked for, no smaller circle around that center would do, whole or
+  fractional. Without `--at-least`, this supposes that the prime test is exact below 2⁶⁴, since it's
+  used to factor the count. That's a published result, and isn't proved here.
 - Moving the center by whole steps changes neither a circle's true count, nor the distance and angle
   of a point that moves with it.
 - The exit code is only 0 after a complete answer to the command that was read, or after help.
 
-All of that is about the answers that are given. No command is proved to finish, or never to panic
-or refuse.
+### What's checked on every run
 
-† If the factors, or the one that's named, are really prime. Each came from a proved sieve or passed
-the Baillie-PSW test, which is known to be exact below 2⁶⁴. A larger one is only a probable prime.
-No number is known to fool the test, but one that did could make the count and the list both wrong.
-
-‡ Without `--at-least`, this supposes that the prime test is exact below 2⁶⁴, since it's used to
-factor the count. That's a published result, and isn't proved here.
-
-**Checked on every run,** which stops with a panic if a check fails
+The command stops with a panic if one of these checks fails.
 - Each divisor that's found leaves no remainder, and no factor divides another.
 - Each prime equals the two squares that it's split into.
 - The primes that are found in a denominator, N's or the center's, leave nothing over.
 - A center is in lowest terms.
-- Before a point is printed: it's whole, it's on the circle, and its angle is past the last one's.
-- After the last line: the list has as many points as were predicted. With `--families`, it's the
-  k's that have to add up to that.
+- Before a point is printed, it has to be whole, on the circle, and past the last one's angle.
+- After the last line, the list has to have as many points as were predicted. With `--families`,
+  it's the k's that have to add up to that.
 
 The code that finds the points isn't proved, so a list relies on those last two checks. The checks
-themselves are proved, and so are picking the families and writing the lines. So when `points` exits
-with 0:
+themselves are proved, and so are picking the families and writing the lines. So these hold when
+`points` exits with 0.
 - Every line is a whole point of the circle, none is repeated, and they're in order of angle.
 - With `--families`, each line has the first point of its family and that family's true size, and no
   two lines are of the same family.
-- No point is missing, or with `--families`, no family.†
+- If N's factors are really prime, no point is missing, or with `--families`, no family.
 
 Only the check after the last line would notice a missing point. A list that's cut short, as by
 `head`, never gets that check.
 
-**Only tested**
-- Reading the command line, N and the center, and that N is shown in lowest terms.
-- The prime test, against trial division, an exact test for 64-bit numbers, and published lists of
-  primes and pseudoprimes.
-- That valid input gets an answer, and so that the checks above pass. Lists are compared with a
-  brute force search, and long ones are checked with Python's integers.
-- The limit on memory, and that a circle that's refused as too large really is. slow/limit.py, which
-  the gate doesn't run, measures the largest list of each of 13 shapes that isn't refused.
-- That families start in the first eighth and have 8 or 4 points, around the centers where they do.
-- How a product is written out, the lines after the count and the squared radius, the messages on
-  standard error, and which exit code each refusal gets.
+### What's only tested
+
+- Reading the command line, N and the center is only tested, and so is showing N in lowest terms.
+- The prime test is compared with trial division, an exact test for 64-bit numbers, and published
+  lists of primes and pseudoprimes.
+- Only tests show that valid input gets an answer, and so that the checks above pass. They compare
+  lists with a brute force search, and check long ones with Python's integers.
+- The limit on memory is only tested, and so is whether a circle that's refused as too large really
+  is. slow/limit.py takes about an hour, so it's run by hand. For each of 13 ways that a list can
+  grow, it measures the largest one that isn't refused.
+- Tests show that families start in the first eighth and have 8 or 4 points, around the centers
+  where they do.
+- Nothing is proved about how a product is written out, the lines after the count and the squared
+  radius, the messages on standard error, or which exit code each refusal gets. Tests cover those.
