@@ -1,4 +1,6 @@
 // Writes the lines of a list.
+part proofs/lines
+
 import big { Integer, Nat }
 import ./center { Center, Offset, Scale, origin }
 import ./layout { Layout }
@@ -31,30 +33,6 @@ pub spec fn run_of(points: Packed, start: Int, end: Int, quadrant: Quadrant) -> 
   require 0 <= start <= end <= points.count
 
   turn_all(points.values()[start..end], Int(quadrant))
-}
-
-pub proof fn runs_join(
-  points: Packed,
-  start: Int,
-  middle: Int,
-  end: Int,
-  quadrant: Quadrant,
-  center: Center,
-  layout: Layout,
-) {
-  require 0 <= start <= middle <= end <= points.count
-
-  spec left = run_of(points, start, middle, quadrant)
-  spec right = run_of(points, middle, end, quadrant)
-  claim has_lines_of_both(run_of(points, start, end, quadrant), left, right, center, layout)
-
-  listings.lines_join(
-    points.values()[start..middle],
-    points.values()[middle..end],
-    Int(quadrant),
-    center,
-    layout,
-  )
 }
 
 pub fn Lines.of_run(

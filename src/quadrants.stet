@@ -1,4 +1,6 @@
 // Only the first quadrant is swept, so each spoke that it yields has to be turned into its own.
+part proofs/quadrants
+
 import big { limbs_value }
 import ./center { Offset }
 import ./sweep { Packed }
@@ -41,30 +43,4 @@ pub spec fn is_turned_back(turned: Offset, offset: Offset, turns: Int) -> Bool {
   opaque
 
   every spoke: Point { lands(spoke, turned) == lands(turn(spoke, turns), offset) }
-}
-
-pub proof fn one_more_turn(before: Offset, after: Offset, offset: Offset, turns: Int) {
-  require turns >= 0, is_turned_back(before, offset, turns)
-  require after.scale == before.scale,
-    after.x == before.y,
-    divides(before.scale, after.y + before.x)
-  claim is_turned_back(after, offset, turns + 1)
-
-  prove every spoke: Point { lands(spoke, after) == lands(turn(spoke, turns + 1), offset) } by {
-    turns_add(spoke, turns)
-    divides_sum(before.scale, after.y + before.x, -(spoke.y + after.y))
-    prove divides(before.scale, -(spoke.y + after.y)) == divides(before.scale, spoke.y + after.y)
-  }
-}
-
-proof fn turns_add(spoke: Point, turns: Int) {
-  require turns >= 0
-  claim turn(spoke, turns + 1) == turn(turn(spoke, 1), turns)
-
-  if turns > 0 { turns_add(spoke, turns - 1) }
-}
-
-pub proof fn turned_spokes_land(list: [Point], turned: Offset, offset: Offset, turns: Int) {
-  require all_land(list, turned), is_turned_back(turned, offset, turns)
-  claim all_land(turn_all(list, turns), offset)
 }
