@@ -1,11 +1,9 @@
 // Decides whether `points` lists a circle or refuses it. No other module refuses a list.
-import ./center { Offset }
 import ./circle { Circle, Reason }
 import ./crowding
 import ./footprint
 import ./plan { Plan }
-import ./product { Power, product_of }
-import ./theory/spokes { is_spoke_norm }
+import ./product { Power }
 
 // A longer list could never be finished.
 const max_points = 1 << 48

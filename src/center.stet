@@ -1,7 +1,7 @@
 // The center of a circle, whose coordinates may be fractions.
 import big { Integer, Nat }
 import ./gaussian { Gaussian }
-import ./naturals { divide, nat }
+import ./naturals { divide }
 
 pub type Scale = Int where 1 <= it <= 1000
 

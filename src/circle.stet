@@ -12,7 +12,6 @@ import ./primes { seems_prime }
 import ./product { Power, is_rising, product_of }
 import ./tally
 import ./theory/divisors { divides, exponent_in, is_prime }
-import ./theory/jacobi
 import ./theory/obstacles
 import ./theory/spokes { count_around, is_spoke_norm, spoke_norm }
 

@@ -7,7 +7,7 @@ import ./center { Offset, Scale }
 import ./gaussian { Gaussian }
 import ./naturals { modulo_word }
 import ./theory/congruence { are_congruent, congruent_in_turn, congruent_products }
-import ./theory/divisors { divides, divides_multiple }
+import ./theory/divisors { divides }
 import ./theory/points { Point }
 import ./theory/spokes { lands }
 

@@ -12,7 +12,6 @@ import ./naturals { nat }
 import ./primes { test_is_exact_on_words }
 import ./product
 import ./smallest { has_only_split_primes }
-import ./theory/divisors
 import ./theory/jacobi
 import ./theory/points { Point, count_on, is_on_its_circle, points_on }
 import ./theory/spokes { count_around, landings_on, lands, spoke_norm }

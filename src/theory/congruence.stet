@@ -1,6 +1,5 @@
 // Products and powers of complex integers, modulo a scale.
-import ./divisors { divides, divides_multiple, quotient }
-import ./jacobi
+import ./divisors { divides }
 import ./points { Point }
 
 pub spec fn are_congruent(a: Point, b: Point, scale: Int) -> Bool {

@@ -2,8 +2,8 @@
 // pairing now changes which spokes land, so every count is taken after some multiplier.
 import big { power }
 import ../center { Offset }
-import ./congruence { are_congruent, divides_sum, regroup }
-import ./divisors { divides, divides_multiple, is_prime, quotient }
+import ./congruence { are_congruent, regroup }
+import ./divisors { divides, divides_multiple, is_prime }
 import ./jacobi { divided, is_multiple, is_scaled }
 import ./obstacles
 import ./points { Point, is_on_its_circle, points_on }
