@@ -95,14 +95,20 @@ fn list_points(n: Fraction, center: Center, layout: Layout) {
 
   found = Circle.of(n, center)
   listing.print_points(found, layout)
-  proof listings.equal_radii_have_one_listing(
-    io.printed(),
-    found.squared_radius,
-    n,
-    center,
-    layout,
-    found.point_count().value(),
-  )
+  prove every count: Int {
+    if is_listing(io.printed(), found.squared_radius, center, layout, count) {
+      is_listing(io.printed(), n, center, layout, count)
+    }
+  } by {
+    listings.equal_radii_have_one_listing(
+      io.printed(),
+      found.squared_radius,
+      n,
+      center,
+      layout,
+      count,
+    )
+  }
 }
 
 fn count_points(n: Fraction, center: Center, shows_center: Bool) {
